@@ -1,0 +1,14 @@
+# Notes
+
+## Open questions
+- **Can one node's children arrive in several batches?** SPEC.md says that a node with unloaded children counts as a leaf, and gives no state for a child to inherit from a mixed parent. So a node's children arrive together, and a second load of a node that has children is refused.
+- **What should a mark on a node that isn't loaded yet do?** SPEC.md only speaks of applying a description to the same tree. Without that node's ancestors, nothing says which boxes should show mixed. So the whole description is refused, and the caller loads the marked nodes first.
+
+## Rules that must always hold
+1. A box never lies about what's beneath it. It's checked exactly when all its leaves are, and mixed exactly when only some are.
+2. Checking or clearing a node reaches everything beneath it, and no other leaf.
+3. Loading never changes what an existing node shows, and arriving children show what their parent did.
+4. An exported description includes every leaf that I checked and no other, and applying it to the same tree brings my selection back.
+5. No description with fewer marks could do that.
+6. A call that's refused changes nothing.
+7. Describing takes time roughly linear in the loaded tree, however deep or wide that is.
