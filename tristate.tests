@@ -1,0 +1,46 @@
+// home ┬ docs ┬ cv
+//      │      ├ notes
+//      │      └ taxes
+//      ├ music
+//      └ photos
+// etc
+fn folders() -> Tree<Text> {
+  var tree = Tree<Text>.new(["home", "etc"])
+  tree.load("home", ["docs", "music", "photos"])
+  tree.load("docs", ["cv", "notes", "taxes"])
+  tree
+}
+
+test "nodes keep the order that they were given in" {
+  tree = folders()
+  expect tree.roots() == ["home", "etc"]
+  expect tree.children("home") == ["docs", "music", "photos"]
+  expect tree.children("music").is_empty()
+  expect tree.has("cv") and not tree.has("tmp")
+  expect tree.children("tmp") fails :unknown("tmp")
+}
+
+test "roots can't be repeated" { expect Tree<Int>.new([1, 2, 1]) fails :duplicate(1) }
+
+test "a load that's refused changes nothing" {
+  var tree = folders()
+  expect tree.load("tmp", ["a"]) fails :unknown("tmp")
+  expect tree.load("docs", ["a"]) fails :already_loaded("docs")
+  expect tree.load("music", ["a", "b", "a"]) fails :duplicate("a")
+  expect tree.load("music", ["a", "cv"]) fails :duplicate("cv")
+  expect tree.load("music", ["a", "home"]) fails :duplicate("home")  // This would be a cycle.
+  expect tree == folders()
+}
+
+test "a node that was empty can be loaded again" {
+  var tree = folders()
+  tree.load("music", [])
+  tree.load("music", ["jazz"])
+  expect tree.children("music") == ["jazz"]
+}
+
+test "a problem names its node" {
+  expect "{Problem<Int>.unknown(7)}" == "node 7 isn't in the tree"
+  expect "{Problem<Int>.duplicate(7)}" == "node 7 would be in the tree twice"
+  expect "{Problem<Int>.already_loaded(7)}" == "node 7 already has its children"
+}
