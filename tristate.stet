@@ -2,7 +2,11 @@
 
 pub module
 
-import ./core/shape { Shape }
+import ./core/selection { Selection }
+
+// What a node's box shows: `:checked` if all its leaves are checked, `:unchecked` if none is, and
+// otherwise `:mixed`. A node whose children haven't loaded counts as a leaf.
+pub type State = selection.State
 
 // Why a call was refused. A call that's refused changes nothing.
 pub type Problem<Id> = unknown(Id) | duplicate(Id) | already_loaded(Id)
@@ -22,23 +26,37 @@ pub type Tree<Id: Key + Ordered + Copy + Owned> {
   // Nothing is removed, so an id's position here is its node's number.
   ids: Set<Id>,
   root_count: Size,
-  shape: Shape,
+  selection: Selection,
 }
 
-// Makes a tree that has only its top level, which may be any number of nodes.
+// Makes a tree that has only its top level, which may be any number of nodes. None is checked.
 pub fn Tree.new(roots: [Id]) -> Tree<Id> fails Problem<Id> {
   var ids = Set<Id>()
   add_new_ids(edit ids, roots)
-  Tree { ids, root_count: roots.size, shape: Shape.new(roots.size) }
+  Tree { ids, root_count: roots.size, selection: Selection.new(roots.size) }
 }
 
-// Hands over all of a node's children. With no children, it stays a leaf and can be loaded again.
+// Hands over all of a node's children, which inherit its state. With no children, it stays a leaf
+// and can be loaded again.
 pub fn Tree.load(edit self, parent: Id, children: [Id]) fails Problem<Id> {
   node = @node_of(parent)
-  if not @shape.is_leaf(node) { fail :already_loaded(parent) }
+  if not @selection.shape.is_leaf(node) { fail :already_loaded(parent) }
   add_new_ids(edit @ids, children)
-  @shape.add_children(node, children.size)
+  @selection.add_children(node, children.size)
 }
+
+// Checks a node and everything beneath it.
+pub fn Tree.check(edit self, id: Id) fails Problem<Id> { @selection.set(@node_of(id), true) }
+
+// Clears a node and everything beneath it.
+pub fn Tree.clear(edit self, id: Id) fails Problem<Id> { @selection.set(@node_of(id), false) }
+
+// Does what a click on a box does: it clears a node that's checked, and checks any other.
+pub fn Tree.toggle(edit self, id: Id) fails Problem<Id> {
+  if @state(id) == :checked { @clear(id) } else { @check(id) }
+}
+
+pub fn Tree.state(self, id: Id) -> State fails Problem<Id> { @selection.states[@node_of(id)] }
 
 pub fn Tree.has(self, id: Id) -> Bool { @ids.has(id) }
 
@@ -47,7 +65,7 @@ pub fn Tree.roots(self) -> List<Id> { @ids_between(0, @root_count) }
 
 // Returns a node's children in the order that they were given, which is empty until they load.
 pub fn Tree.children(self, id: Id) -> List<Id> fails Problem<Id> {
-  links = @shape.nodes[@node_of(id)]
+  links = @selection.shape.nodes[@node_of(id)]
   @ids_between(links.start, links.end)
 }
 

@@ -44,3 +44,53 @@ test "a problem names its node" {
   expect "{Problem<Int>.duplicate(7)}" == "node 7 would be in the tree twice"
   expect "{Problem<Int>.already_loaded(7)}" == "node 7 already has its children"
 }
+
+fn Tree.ids_in(self, wanted: State) -> List<Id> { @ids.keys().filter(id => @state(id) == wanted) }
+
+test "checking a node checks all that's beneath it, and leaves its ancestors mixed" {
+  var tree = folders()
+  expect tree.ids_in(:unchecked).size == 8
+  tree.check("docs")
+  expect tree.ids_in(:checked) == ["docs", "cv", "notes", "taxes"]
+  expect tree.ids_in(:mixed) == ["home"]
+}
+
+test "a parent follows its last leaf, in both directions" {
+  var tree = folders()
+  tree.check("home")
+  tree.clear("cv")
+  expect tree.ids_in(:mixed) == ["home", "docs"]
+  tree.check("cv")
+  expect tree.ids_in(:unchecked) == ["etc"] and tree.ids_in(:mixed).is_empty()
+  tree.clear("home")
+  tree.check("cv")
+  tree.clear("cv")
+  expect tree == folders()
+}
+
+test "a toggle checks a mixed node, and clears a checked one" {
+  var tree = folders()
+  tree.toggle("cv")
+  tree.toggle("docs")
+  expect tree.ids_in(:checked) == ["docs", "cv", "notes", "taxes"]
+  tree.toggle("docs")
+  expect tree == folders()
+}
+
+test "arriving children inherit their parent's state" {
+  var tree = folders()
+  tree.check("music")
+  tree.load("music", ["jazz", "folk"])
+  tree.load("photos", ["cats"])
+  expect tree.ids_in(:checked) == ["music", "jazz", "folk"]
+  expect tree.ids_in(:mixed) == ["home"]
+}
+
+test "an unknown node can't be read or changed" {
+  var tree = folders()
+  expect tree.state("tmp") fails :unknown("tmp")
+  expect tree.check("tmp") fails :unknown("tmp")
+  expect tree.clear("tmp") fails :unknown("tmp")
+  expect tree.toggle("tmp") fails :unknown("tmp")
+  expect tree == folders()
+}

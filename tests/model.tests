@@ -1,0 +1,77 @@
+// Compares the package with a slow model that's written from the words of SPEC.md.
+import tristate { State, Tree }
+
+// A node's id is its position in these lists. Only a leaf's entry in `is_checked` counts.
+data Model { parents: List<Int?>, is_checked: List<Bool> }
+
+fn Model.nodes(self) -> List<Int> { List.filled_by(@parents.size, node => node) }
+
+fn Model.is_leaf(self, node: Int) -> Bool { not @parents.has(node) }
+
+fn Model.is_at_or_beneath(self, node: Int, top: Int) -> Bool {
+  node == top or (@parents[node] is some(parent) and @is_at_or_beneath(parent, top))
+}
+
+fn Model.leaves(self, top: Int) -> List<Int> {
+  @nodes().filter(node => @is_leaf(node) and @is_at_or_beneath(node, top))
+}
+
+fn Model.state(self, node: Int) -> State {
+  leaves = @leaves(node)
+  checked = leaves.count(leaf => @is_checked[leaf])
+  if checked == leaves.size { :checked } else if checked > 0 { :mixed } else { :unchecked }
+}
+
+fn Model.set(edit self, node: Int, is_checked: Bool) {
+  for leaf in @leaves(node) { @is_checked[leaf] = is_checked }
+}
+
+// Returns the ids of the new children.
+fn Model.load(edit self, parent: Int, count: Int) -> List<Int> {
+  first = @parents.size
+  @parents.grow_by(count, parent)
+  @is_checked.grow_by(count, @is_checked[parent])
+  List.filled_by(count, offset => first + offset)
+}
+
+fn expect_same_states(tree: Tree<Int>, model: Model) {
+  for node in model.nodes() { expect tree.state(node) == model.state(node) }
+}
+
+type Count = Int where 0 <= it <= 4
+
+// A step's u8 picks one of the nodes so far.
+type Step = load(u8, Count) | check(u8) | clear(u8) | toggle(u8)
+
+test "every node shows what the model's leaves say" (steps: List<Step>) {
+  var tree = Tree<Int>.new([0, 1])
+  var model = Model { parents: [none, none], is_checked: [false, false] }
+  for step in steps {
+    size = model.parents.size
+    match step {
+      :load(pick, count) => {
+        node = Int(pick) % size
+        if model.is_leaf(node) {
+          tree.load(node, model.load(node, count))
+        } else {
+          expect tree.load(node, [size]) fails :already_loaded(_)
+        }
+      }
+      :check(pick) => {
+        tree.check(Int(pick) % size)
+        model.set(Int(pick) % size, true)
+      }
+      :clear(pick) => {
+        tree.clear(Int(pick) % size)
+        model.set(Int(pick) % size, false)
+      }
+      :toggle(pick) => {
+        node = Int(pick) % size
+        tree.toggle(node)
+        model.set(node, model.state(node) != :checked)
+      }
+    }
+
+    expect_same_states(tree, model)
+  }
+}
