@@ -2,11 +2,18 @@
 
 pub module
 
+import ./core/marks { included_nodes }
 import ./core/selection { Selection }
 
 // What a node's box shows: `:checked` if all its leaves are checked, `:unchecked` if none is, and
 // otherwise `:mixed`. A node whose children haven't loaded counts as a leaf.
 pub type State = selection.State
+
+// Either `:include` or `:exclude`.
+pub type Mark = marks.Mark
+
+// The nearest mark at or above a leaf decides whether it's checked. With none, it isn't.
+pub type Description<Id: Key> = Map<Id, Mark>
 
 // Why a call was refused. A call that's refused changes nothing.
 pub type Problem<Id> = unknown(Id) | duplicate(Id) | already_loaded(Id)
@@ -57,6 +64,13 @@ pub fn Tree.toggle(edit self, id: Id) fails Problem<Id> {
 }
 
 pub fn Tree.state(self, id: Id) -> State fails Problem<Id> { @selection.states[@node_of(id)] }
+
+// Replaces the selection with the one that's described. Every marked node has to be loaded.
+pub fn Tree.apply(edit self, description: Description<Id>) fails Problem<Id> {
+  var node_marks = List<Mark?>.filled(@ids.size, none)
+  for id, mark in description { node_marks[@node_of(id)] = mark }
+  @selection.set_leaves(included_nodes(@selection.shape, node_marks))
+}
 
 pub fn Tree.has(self, id: Id) -> Bool { @ids.has(id) }
 

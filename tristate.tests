@@ -94,3 +94,34 @@ test "an unknown node can't be read or changed" {
   expect tree.toggle("tmp") fails :unknown("tmp")
   expect tree == folders()
 }
+
+fn marked(includes: [Text], excludes: [Text] = []) -> Description<Text> {
+  var description = Description<Text>()
+  for id in includes { description[id] = :include }
+  for id in excludes { description[id] = :exclude }
+  description
+}
+
+test "the nearest mark decides, and a leaf with none is cleared" {
+  var tree = folders()
+  tree.check("etc")
+  tree.apply(marked(["home", "cv"], ["docs"]))
+  expect tree.ids_in(:checked) == ["music", "photos", "cv"]
+  expect tree.ids_in(:mixed) == ["home", "docs"]
+  tree.apply(marked([]))
+  expect tree == folders()
+}
+
+test "a parent shows its leaves, and not its own mark" {
+  var tree = folders()
+  tree.apply(marked(["docs"], ["cv", "notes", "taxes"]))
+  expect tree == folders()
+}
+
+test "a description with an unknown node changes nothing" {
+  var tree = folders()
+  tree.check("etc")
+  before = tree
+  expect tree.apply(marked(["home"], ["tmp"])) fails :unknown("tmp")
+  expect tree == before
+}

@@ -13,6 +13,14 @@ data Tally { unchecked: Int = 0, mixed: Int = 0, checked: Int = 0 }
 
 fn Tally.of(state: State, count: Size) -> Tally { Tally {}.plus(state, count) }
 
+fn Tally.count(states: [State]) -> Tally {
+  Tally {
+    unchecked: states.count(state => state == :unchecked),
+    mixed: states.count(state => state == :mixed),
+    checked: states.count(state => state == :checked),
+  }
+}
+
 fn Tally.plus(self, state: State, count: Int) -> Tally {
   match state {
     :unchecked => Tally { ..self, unchecked: @unchecked + count }
@@ -54,6 +62,22 @@ pub fn Selection.set(edit self, node: Size, is_checked: Bool) {
   if was == State.of(is_checked) { return }
   fill_down(@shape, edit @states, edit @tallies, node, State.of(is_checked))
   update_ancestors(@shape, edit @states, edit @tallies, node, was)
+}
+
+// Sets every leaf at once. The entries for other nodes are ignored.
+pub fn Selection.set_leaves(edit self, is_checked: [Bool]) {
+  require is_checked.size == @shape.size()
+
+  for node in reverse 0..@shape.size() {
+    links = @shape.nodes[node]
+    tally = Tally.count(@states[links.start..links.end])
+    @tallies[node] = tally
+    @states[node] = if @shape.is_leaf(node) {
+      State.of(is_checked[node])
+    } else {
+      tally.parent_state()
+    }
+  }
 }
 
 fn fill_down(

@@ -1,5 +1,5 @@
 // Compares the package with a slow model that's written from the words of SPEC.md.
-import tristate { State, Tree }
+import tristate { Description, Mark, State, Tree }
 
 // A node's id is its position in these lists. Only a leaf's entry in `is_checked` counts.
 data Model { parents: List<Int?>, is_checked: List<Bool> }
@@ -34,6 +34,15 @@ fn Model.load(edit self, parent: Int, count: Int) -> List<Int> {
   List.filled_by(count, offset => first + offset)
 }
 
+fn Model.is_included(self, node: Int, description: Description<Int>) -> Bool {
+  if description.get(node) is some(mark) { return mark == :include }
+  @parents[node] is some(parent) and @is_included(parent, description)
+}
+
+fn Model.apply(edit self, description: Description<Int>) {
+  @is_checked = @nodes().map(node => @is_included(node, description))
+}
+
 fn expect_same_states(tree: Tree<Int>, model: Model) {
   for node in model.nodes() { expect tree.state(node) == model.state(node) }
 }
@@ -41,7 +50,7 @@ fn expect_same_states(tree: Tree<Int>, model: Model) {
 type Count = Int where 0 <= it <= 4
 
 // A step's u8 picks one of the nodes so far.
-type Step = load(u8, Count) | check(u8) | clear(u8) | toggle(u8)
+type Step = load(u8, Count) | check(u8) | clear(u8) | toggle(u8) | apply(List<(u8, Mark)>)
 
 test "every node shows what the model's leaves say" (steps: List<Step>) {
   var tree = Tree<Int>.new([0, 1])
@@ -69,6 +78,11 @@ test "every node shows what the model's leaves say" (steps: List<Step>) {
         node = Int(pick) % size
         tree.toggle(node)
         model.set(node, model.state(node) != :checked)
+      }
+      :apply(picks) => {
+        description = Map.of(picks, ((pick, mark)) => (Int(pick) % size, mark))
+        tree.apply(description)
+        model.apply(description)
       }
     }
 
