@@ -2,6 +2,7 @@
 
 pub module
 
+import ./core/fewest { fewest_marks }
 import ./core/marks { included_nodes }
 import ./core/selection { Selection }
 
@@ -64,6 +65,17 @@ pub fn Tree.toggle(edit self, id: Id) fails Problem<Id> {
 }
 
 pub fn Tree.state(self, id: Id) -> State fails Problem<Id> { @selection.states[@node_of(id)] }
+
+// Describes the selection with the fewest marks that can restore it, in ascending order of id.
+pub fn Tree.describe(self) -> Description<Id> {
+  var pairs = List<(Id, Mark)>()
+  for node, node_mark in fewest_marks(@selection) {
+    if node_mark is some(mark) { pairs.push((@ids.key_at(node), mark)) }
+  }
+
+  pairs.sort_with((a, b) => a.0 < b.0)
+  Map.of_pairs(pairs)
+}
 
 // Replaces the selection with the one that's described. Every marked node has to be loaded.
 pub fn Tree.apply(edit self, description: Description<Id>) fails Problem<Id> {

@@ -125,3 +125,55 @@ test "a description with an unknown node changes nothing" {
   expect tree.apply(marked(["home"], ["tmp"])) fails :unknown("tmp")
   expect tree == before
 }
+
+test "an empty selection needs no marks, and a full one needs one for each root" {
+  expect Tree<Text>.new([]).describe().is_empty()
+  var tree = folders()
+  expect tree.describe().is_empty()
+  tree.check("home")
+  tree.check("etc")
+  expect tree.describe() == marked(["etc", "home"])
+}
+
+test "an exception is an exclude, and marks come in order of id" {
+  var tree = folders()
+  tree.check("home")
+  tree.clear("cv")
+  expect tree.describe() == marked(["home"], ["cv"])
+  expect tree.describe().keys() == ["cv", "home"]
+}
+
+test "in a tie, a mixed node goes without a mark" {
+  var tree = folders()
+  tree.check("docs")
+  tree.clear("cv")
+  expect tree.describe() == marked(["notes", "taxes"])
+}
+
+test "a mark stays on its node when an only child loads" {
+  var tree = folders()
+  tree.check("music")
+  tree.load("music", ["jazz"])
+  expect tree.describe() == marked(["music"])
+}
+
+test "subtrees count alike, however many leaves they have" {
+  var tree = folders()
+  tree.load("etc", ["a", "b", "c", "d"])
+  tree.load("a", List.filled_by(100, n => "a{n}"))
+  tree.check("etc")
+  tree.clear("a")
+  expect tree.describe() == marked(["etc"], ["a"])
+}
+
+type Territory { country: Text, region: Int }
+Territory is Ordered
+
+test "an id can be a record" {
+  north = Territory { country: "se", region: 0 }
+  south = Territory { country: "es", region: 0 }
+  var tree = Tree<Territory>.new([north, south])
+  tree.check(north)
+  tree.check(south)
+  expect tree.describe().keys() == [south, north]
+}

@@ -3,6 +3,10 @@ import ./shape { Shape }
 
 pub type Mark = include | exclude
 
+pub fn Mark.of(is_included: Bool) -> Mark {
+  if is_included { :include } else { :exclude }
+}
+
 // Says of each node whether the nearest mark at or above it is an include.
 pub fn included_nodes(shape: Shape, marks: [Mark?]) -> List<Bool> {
   require marks.size == shape.size()

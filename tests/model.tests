@@ -47,12 +47,24 @@ fn expect_same_states(tree: Tree<Int>, model: Model) {
   for node in model.nodes() { expect tree.state(node) == model.state(node) }
 }
 
+fn expect_described(tree: Tree<Int>, model: Model) {
+  description = tree.describe()
+  expect description.keys().is_sorted()
+  for leaf in model.nodes().filter(node => model.is_leaf(node)) {
+    expect model.is_included(leaf, description) == model.is_checked[leaf]
+  }
+
+  var restored = model.empty_tree()
+  restored.apply(description)
+  expect_same_states(restored, model)
+}
+
 type Count = Int where 0 <= it <= 4
 
 // A step's u8 picks one of the nodes so far.
 type Step = load(u8, Count) | check(u8) | clear(u8) | toggle(u8) | apply(List<(u8, Mark)>)
 
-test "every node shows what the model's leaves say" (steps: List<Step>) {
+test "the states and the description agree with the model after every step" (steps: List<Step>) {
   var tree = Tree<Int>.new([0, 1])
   var model = Model { parents: [none, none], is_checked: [false, false] }
   for step in steps {
@@ -61,7 +73,9 @@ test "every node shows what the model's leaves say" (steps: List<Step>) {
       :load(pick, count) => {
         node = Int(pick) % size
         if model.is_leaf(node) {
+          description = tree.describe()
           tree.load(node, model.load(node, count))
+          expect tree.describe() == description
         } else {
           expect tree.load(node, [size]) fails :already_loaded(_)
         }
@@ -87,5 +101,59 @@ test "every node shows what the model's leaves say" (steps: List<Step>) {
     }
 
     expect_same_states(tree, model)
+    expect_described(tree, model)
+  }
+}
+
+// Returns every forest of this size in which parents come before their children.
+fn all_shapes(size: Int) -> List<List<Int?>> {
+  if size == 0 { return [[]] }
+  var shapes = List<List<Int?>>()
+  for smaller in all_shapes(size - 1) {
+    shapes.push(smaller + [none])
+    for parent in 0..size - 1 { shapes.push(smaller + [some(parent)]) }
+  }
+
+  shapes
+}
+
+fn all_descriptions(size: Int) -> List<Description<Int>> {
+  if size == 0 { return [Map()] }
+  var descriptions = all_descriptions(size - 1)
+  for smaller in all_descriptions(size - 1) {
+    for mark in Mark.all {
+      var description = smaller
+      description[size - 1] = mark
+      descriptions.push(description)
+    }
+  }
+
+  descriptions
+}
+
+fn Model.empty_tree(self) -> Tree<Int> {
+  var tree = Tree<Int>.new(@nodes().filter(node => @parents[node] is none))
+  for parent in @nodes() {
+    tree.load(parent, @nodes().filter(node => @parents[node] == parent))
+  }
+
+  tree
+}
+
+// Each selection comes from some description, so this tries every selection against all its rivals.
+test "no description of a forest of up to six nodes is smaller than the one exported" {
+  set_time_limit(120s)
+  size = each(0..=6)
+  descriptions = all_descriptions(size)
+  for parents in all_shapes(size) {
+    var model = Model { parents, is_checked: [] }
+    var tree = model.empty_tree()
+    leaves = model.nodes().filter(node => model.is_leaf(node))
+    for rival in descriptions {
+      tree.apply(rival)
+      exported = tree.describe()
+      expect exported.size <= rival.size
+      expect leaves.all(leaf => model.is_included(leaf, exported) == model.is_included(leaf, rival))
+    }
   }
 }
