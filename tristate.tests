@@ -1,3 +1,5 @@
+import bytes
+
 // home ┬ docs ┬ cv
 //      │      ├ notes
 //      │      └ taxes
@@ -176,4 +178,9 @@ test "an id can be a record" {
   tree.check(north)
   tree.check(south)
   expect tree.describe().keys() == [south, north]
+}
+
+test "a description can be saved as bytes" {
+  description = marked(["home"], ["cv"])
+  expect bytes.try_decode<Description<Text>>(bytes.encode(description)) == description
 }

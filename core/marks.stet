@@ -1,7 +1,10 @@
 // Descriptions of a selection, as lists that have a mark or none for each node of a Shape.
+import bytes { Bytes }
+import json { Json }
 import ./shape { Shape }
 
 pub type Mark = include | exclude
+Mark is Json, Bytes
 
 pub fn Mark.of(is_included: Bool) -> Mark {
   if is_included { :include } else { :exclude }
