@@ -8,6 +8,7 @@ table box(state: State) -> Str {
   :unchecked => "[ ]"
 }
 
+// allow(may-not-terminate): each call goes one level down a tree that has three.
 fn print_folders(tree: Tree<Text>, folders: [Text], indent: Str = "") {
   for folder in folders {
     Console.print("{indent}{box(tree.state(folder))} {folder}")
