@@ -1,6 +1,8 @@
 // What each node of a Shape shows.
 import ./shape { Shape }
 
+part proofs/selection
+
 pub type State = unchecked | mixed | checked
 
 pub fn State.of(is_checked: Bool) -> State {
@@ -38,8 +40,13 @@ pub type Selection {
   pub readonly states: List<State>,
   tallies: List<Tally>,
 }
+  claim tallies_are_right(@shape, @states, @tallies)
+  claim states_follow_tallies(@shape, @states, @tallies)
 
 pub fn Selection.new(root_count: Size) -> Selection {
+  claim result.shape.size() == root_count
+  claim every state in result.states { state == :unchecked }
+
   Selection {
     shape: Shape.new(root_count),
     states: List.filled(root_count, State.unchecked),
@@ -49,6 +56,13 @@ pub fn Selection.new(root_count: Size) -> Selection {
 
 // Gives a leaf its children, which inherit its state.
 pub fn Selection.add_children(edit self, parent: Size, count: Size) {
+  require parent < @shape.size() and @shape.is_leaf(parent)
+  spec first = old @states.size
+
+  claim @states.size == first + count and @states[..first] == old @states
+  claim every child in first..first + count { @states[child] == @states[parent] }
+  claim @shape.extends(old @shape, parent, count)
+
   state = @states[parent]
   @shape.add_children(parent, count)
   @states.grow_by(count, state)
@@ -58,9 +72,28 @@ pub fn Selection.add_children(edit self, parent: Size, count: Size) {
 
 // Checks or clears a node and everything beneath it.
 pub fn Selection.set(edit self, node: Size, is_checked: Bool) {
+  require node < @shape.size()
+
+  claim @shape == old @shape
+  claim every other in 0..@shape.size() {
+    if @shape.is_within(other, node) {
+      @states[other] == State.of(is_checked)
+    } else if @shape.is_leaf(other) {
+      @states[other] == (old @states)[other]
+    }
+  }
+
   was = @states[node]
-  if was == State.of(is_checked) { return }
+  proof settled_states_reach_down(@shape, @states, @tallies)
+  if was == State.of(is_checked) {
+    proof fills_subtree(@shape, @states, node)
+    return
+  }
+
+  spec before = @states
+  spec tallies_before = @tallies
   fill_down(@shape, edit @states, edit @tallies, node, State.of(is_checked))
+  proof filled_tallies(@shape, before, tallies_before, @states, @tallies, node)
   update_ancestors(@shape, edit @states, edit @tallies, node, was)
 }
 
@@ -68,7 +101,26 @@ pub fn Selection.set(edit self, node: Size, is_checked: Bool) {
 pub fn Selection.set_leaves(edit self, is_checked: [Bool]) {
   require is_checked.size == @shape.size()
 
+  claim @shape == old @shape
+  claim every leaf in 0..@shape.size() {
+    if @shape.is_leaf(leaf) { @states[leaf] == State.of(is_checked[leaf]) }
+  }
+
   for node in reverse 0..@shape.size() {
+    invariant @states.size == @shape.size() and @tallies.size == @shape.size()
+    invariant every done in node..@shape.size() {
+      is_tally_of_children(@shape, @states, done, @tallies[done])
+    }
+
+    invariant every done in node..@shape.size() {
+      @states[done]
+        == if @shape.is_leaf(done) {
+          State.of(is_checked[done])
+        } else {
+          @tallies[done].parent_state()
+        }
+    }
+
     links = @shape.nodes[node]
     tally = Tally.count(@states[links.start..links.end])
     @tallies[node] = tally
@@ -80,6 +132,23 @@ pub fn Selection.set_leaves(edit self, is_checked: [Bool]) {
   }
 }
 
+// A node is checked exactly when all its leaves are, and unchecked exactly when none is.
+pub proof fn Selection.shows_its_leaves(self, node: Int, state: State) {
+  require 0 <= node < @shape.size(), state != :mixed
+
+  claim @states.size == @shape.size() and (@states[node] != :mixed or not @shape.is_leaf(node))
+  claim (@states[node] == state) == every leaf in 0..@shape.size() {
+    if @shape.is_leaf(leaf) and @shape.is_within(leaf, node) { @states[leaf] == state }
+  }
+
+  if @states[node] == state {
+    settled_states_reach_down(@shape, @states, @tallies)
+    fills_subtree(@shape, @states, node)
+  } else {
+    has_other_leaf(self, node, state)
+  }
+}
+
 fn fill_down(
   shape: Shape,
   edit states: List<State>,
@@ -87,12 +156,59 @@ fn fill_down(
   top: Size,
   state: State,
 ) {
+  proved require top < shape.size() and state != :mixed and states[top] != state
+  proved require tallies_are_right(shape, states, tallies)
+  proved require reaches_down(shape, states)
+
+  claim states.size == shape.size() and tallies.size == shape.size()
+  claim every node in 0..shape.size() {
+    if shape.is_within(node, top) {
+      states[node] == state and is_full(shape, node, tallies[node], state)
+    } else {
+      states[node] == (old states)[node] and tallies[node] == (old tallies)[node]
+    }
+  }
+
+  proof uniform_tallies(shape, states, tallies)
   states[top] = state
   var pending: List<Size> = [top]
   while pending.pop() is some(node) {
+    invariant states.size == shape.size() and tallies.size == shape.size() and states[top] == state
+    invariant every waiting in pending {
+      waiting < shape.size() and shape.is_within(waiting, top) and states[waiting] == state
+    }
+
+    invariant every other in 0..shape.size() {
+      shape.is_within(other, top)
+        or (states[other] == (old states)[other] and tallies[other] == (old tallies)[other])
+    }
+
+    invariant every other in 0..shape.size() {
+      if shape.is_within(other, top) and states[other] == state and not pending.has(other) {
+        is_full(shape, other, tallies[other], state) and children_show(shape, states, other, state)
+      }
+    }
+
+    decreases pending.size + states.count(each => each != state)
+
     links = shape.nodes[node]
     tallies[node] = Tally.of(state, links.end - links.start)
+    spec states_before = states
+    spec pending_before = pending
     for child in links.start..links.end {
+      invariant states.size == shape.size()
+      invariant every other in 0..shape.size() {
+        states[other] == if links.start <= other < child { state } else { states_before[other] }
+      }
+
+      invariant every other in 0..shape.size() {
+        pending.has(other) == (pending_before.has(other) or states[other] != states_before[other])
+      }
+
+      invariant every waiting in pending { waiting < shape.size() }
+      invariant pending.size + states.count(each => each != state)
+        == pending_before.size + states_before.count(each => each != state)
+
       // If a child is in this state already, then so is everything beneath it.
       if states[child] != state {
         states[child] = state
@@ -100,6 +216,8 @@ fn fill_down(
       }
     }
   }
+
+  proof fills_subtree(shape, states, top)
 }
 
 // Passes on a node's change from `was`, as far as the first ancestor that shows no difference.
@@ -110,11 +228,30 @@ fn update_ancestors(
   node: Size,
   was: State,
 ) {
+  proved require node < shape.size() and states_follow_tallies(shape, states, tallies)
+  proved require tallies_are_right(shape, states.with_item_at(node, was), tallies)
+
+  claim tallies_are_right(shape, states, tallies) and states_follow_tallies(shape, states, tallies)
+  claim every other in 0..shape.size() {
+    if other >= node or shape.is_leaf(other) { states[other] == (old states)[other] }
+  }
+
   var child = node, child_was = was
   while states[child] != child_was and shape.nodes[child].parent is some(parent) {
+    invariant child <= node and states_follow_tallies(shape, states, tallies)
+    invariant tallies_are_right(shape, states.with_item_at(child, child_was), tallies)
+    invariant every other in 0..shape.size() {
+      if other >= node or shape.is_leaf(other) { states[other] == (old states)[other] }
+    }
+
+    decreases child
+
+    proof one_change(shape, states, tallies, child, child_was)
     tallies[parent] = tallies[parent].plus(child_was, -1).plus(states[child], 1)
     child_was = states[parent]
     states[parent] = tallies[parent].parent_state()
     child = parent
   }
+
+  proof one_change(shape, states, tallies, child, child_was)
 }

@@ -7,8 +7,25 @@
 pub data Links { parent: Size?, start: Size = 0, end: Size = 0 }
 
 pub type Shape { pub readonly nodes: List<Links> }
+  claim every node, links in @nodes {
+    links.start <= links.end <= @nodes.size and (links.start == links.end or node < links.start)
+  }
+  // The links up agree with the links down.
+  claim every child, links in @nodes {
+    if links.parent is some(parent) {
+      parent < child and @nodes[parent].start <= child < @nodes[parent].end
+    }
+  }
+  claim every parent, links in @nodes {
+    every child in links.start..links.end {
+      @nodes.get(child) is some(its) and its.parent == parent
+    }
+  }
 
 pub fn Shape.new(root_count: Size) -> Shape {
+  claim result.size() == root_count
+  claim every links in result.nodes { links == Links { parent: none } }
+
   Shape { nodes: List.filled(root_count, Links { parent: none }) }
 }
 
@@ -20,7 +37,36 @@ pub fn Shape.is_leaf(self, node: Size) -> Bool { @nodes[node].start == @nodes[no
 pub fn Shape.add_children(edit self, parent: Size, count: Size) {
   require parent < @nodes.size and @is_leaf(parent)
 
+  claim @extends(old self, parent, count)
+
   @nodes[parent].start = @nodes.size
   @nodes[parent].end = @nodes.size + count
   @nodes.grow_by(count, Links { parent })
+}
+
+// Whether a node is `top` itself, or is anywhere beneath it.
+pub spec fn Shape.is_within(self, node: Int, top: Int) -> Bool {
+  decreases max(node, 0)
+  claim if result { top <= node }
+
+  node == top
+    or (0 <= node < @nodes.size and @nodes[node].parent is some(parent) and @is_within(parent, top))
+}
+
+// Whether this is an earlier shape in which `parent` has been given `count` children.
+pub spec fn Shape.extends(self, earlier: Shape, parent: Int, count: Int) -> Bool {
+  first = earlier.nodes.size
+  0 <= parent < first
+    and @nodes.size == first + count
+    and count >= 0
+    and @nodes[parent].parent == earlier.nodes[parent].parent
+    and @nodes[parent].start == first
+    and @nodes[parent].end == first + count
+    and (every node in 0..first { node == parent or @nodes[node] == earlier.nodes[node] })
+    and every child in first..first + count { @nodes[child].parent == parent and @is_leaf(child) }
+}
+
+pub proof fn Shape.within_child_is_within_parent(self, node: Int, child: Int, parent: Int) {
+  require 0 <= child < @nodes.size, @nodes[child].parent == parent, @is_within(node, child)
+  claim @is_within(node, parent)
 }

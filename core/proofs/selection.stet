@@ -1,0 +1,193 @@
+// Why a Selection's tallies and states stay right. Nothing here is compiled.
+part of selection
+
+spec fn is_tally_of(states: [State], tally: Tally) -> Bool {
+  tally.unchecked == states.count(state => state == :unchecked)
+    and tally.mixed == states.count(state => state == :mixed)
+    and tally.checked == states.count(state => state == :checked)
+}
+
+spec fn is_tally_of_children(shape: Shape, states: [State], node: Int, tally: Tally) -> Bool {
+  0 <= node < shape.size()
+    and states.size == shape.size()
+    and is_tally_of(states[shape.nodes[node].start..shape.nodes[node].end], tally)
+}
+
+spec fn tallies_are_right(shape: Shape, states: [State], tallies: [Tally]) -> Bool {
+  states.size == shape.size()
+    and tallies.size == shape.size()
+    and every node in 0..shape.size() { is_tally_of_children(shape, states, node, tallies[node]) }
+}
+
+spec fn states_follow_tallies(shape: Shape, states: [State], tallies: [Tally]) -> Bool {
+  states.size == shape.size() and tallies.size == shape.size() and every node in 0..shape.size() {
+    if shape.is_leaf(node) {
+      states[node] != :mixed
+    } else {
+      states[node] == tallies[node].parent_state()
+    }
+  }
+}
+
+spec fn children_show(shape: Shape, states: [State], node: Int, state: State) -> Bool {
+  0 <= node < shape.size()
+    and states.size == shape.size()
+    and every child in shape.nodes[node].start..shape.nodes[node].end { states[child] == state }
+}
+
+// Whether a tally counts all of a node's children as being in one state.
+spec fn is_full(shape: Shape, node: Int, tally: Tally, state: State) -> Bool {
+  links = shape.nodes.get(node) else return false
+  tally.unchecked == (if state == :unchecked { links.end - links.start } else { 0 })
+    and tally.mixed == (if state == :mixed { links.end - links.start } else { 0 })
+    and tally.checked == (if state == :checked { links.end - links.start } else { 0 })
+}
+
+// The children of a node that isn't mixed show what it does.
+spec fn reaches_down(shape: Shape, states: [State]) -> Bool {
+  states.size == shape.size() and every node in 0..shape.size() {
+    states[node] == :mixed or children_show(shape, states, node, states[node])
+  }
+}
+
+proof fn settled_states_reach_down(shape: Shape, states: [State], tallies: [Tally]) {
+  require tallies_are_right(shape, states, tallies), states_follow_tallies(shape, states, tallies)
+  claim reaches_down(shape, states)
+}
+
+proof fn full_tally(shape: Shape, states: [State], node: Int, tally: Tally, state: State) {
+  require children_show(shape, states, node, state)
+  claim is_tally_of_children(shape, states, node, tally) == is_full(shape, node, tally, state)
+}
+
+proof fn uniform_tallies(shape: Shape, states: [State], tallies: [Tally]) {
+  require tallies_are_right(shape, states, tallies), reaches_down(shape, states)
+  claim every node in 0..shape.size() {
+    states[node] == :mixed or is_full(shape, node, tallies[node], states[node])
+  } by {
+    full_tally(shape, states, node, tallies[node], states[node])
+  }
+}
+
+proof fn fills_subtree(shape: Shape, states: [State], top: Int) {
+  require 0 <= top < shape.size(), states.size == shape.size()
+  require every node in 0..shape.size() {
+    if shape.is_within(node, top) and states[node] == states[top] {
+      children_show(shape, states, node, states[top])
+    }
+  }
+
+  claim every node in 0..shape.size() {
+    if shape.is_within(node, top) { states[node] == states[top] }
+  }
+}
+
+// After a subtree is filled, the only tally that's out of date is its parent's.
+proof fn filled_tallies(
+  shape: Shape,
+  before: [State],
+  tallies_before: [Tally],
+  states: [State],
+  tallies: [Tally],
+  top: Int,
+) {
+  require tallies_are_right(shape, before, tallies_before),
+    states_follow_tallies(shape, before, tallies_before)
+  require states.size == shape.size(),
+    tallies.size == shape.size(),
+    0 <= top < shape.size(),
+    states[top] != :mixed
+  require every node in 0..shape.size() {
+    if shape.is_within(node, top) {
+      states[node] == states[top] and is_full(shape, node, tallies[node], states[top])
+    } else {
+      states[node] == before[node] and tallies[node] == tallies_before[node]
+    }
+  }
+
+  claim states_follow_tallies(shape, states, tallies)
+  claim tallies_are_right(shape, states.with_item_at(top, before[top]), tallies)
+
+  stale = states.with_item_at(top, before[top])
+  prove every node in 0..shape.size() {
+    is_tally_of_children(shape, stale, node, tallies[node])
+  } by {
+    links = shape.nodes[node]
+    if shape.is_within(node, top) {
+      prove every child in links.start..links.end { shape.is_within(child, top) }
+      full_tally(shape, stale, node, tallies[node], states[top])
+    } else {
+      prove every child in links.start..links.end {
+        child == top or not shape.is_within(child, top)
+      }
+
+      prove stale[links.start..links.end] == before[links.start..links.end]
+    }
+  }
+}
+
+spec fn shift(was: State, now: State, state: State) -> Int { Int(now == state) - Int(was == state) }
+
+// A change to one node's state moves one count in its parent's tally, and touches no other tally.
+proof fn one_change(shape: Shape, states: [State], tallies: [Tally], child: Int, was: State) {
+  require 0 <= child < states.size,
+    tallies_are_right(shape, states.with_item_at(child, was), tallies)
+  claim every node in 0..shape.size() {
+    shape.nodes[child].parent == node or is_tally_of_children(shape, states, node, tallies[node])
+  } by {
+    links = shape.nodes[node]
+    prove states.with_item_at(child, was)[links.start..links.end] == states[links.start..links.end]
+  }
+
+  claim if shape.nodes[child].parent is some(parent) {
+    every tally: Tally {
+      if tally.unchecked == tallies[parent].unchecked + shift(was, states[child], :unchecked)
+          and tally.mixed == tallies[parent].mixed + shift(was, states[child], :mixed)
+          and tally.checked == tallies[parent].checked + shift(was, states[child], :checked) {
+        is_tally_of_children(shape, states, parent, tally)
+      }
+    }
+  }
+}
+
+// A node is in a state other than mixed exactly when all its children are.
+pub proof fn Selection.shows_its_children(self, node: Int, state: State) {
+  require 0 <= node < @shape.size(), not @shape.is_leaf(node), state != :mixed
+
+  spec links = @shape.nodes[node]
+
+  claim (@states[node] == state)
+    == every child in links.start..links.end { @states[child] == state }
+
+  if children_show(@shape, @states, node, state) {
+    full_tally(@shape, @states, node, @tallies[node], state)
+  }
+
+  settled_states_reach_down(@shape, @states, @tallies)
+}
+
+proof fn has_other_leaf(selection: Selection, node: Int, state: State) {
+  spec shape = selection.shape
+
+  require 0 <= node < shape.size(), state != :mixed, selection.states[node] != state
+  decreases shape.size() - node
+
+  claim any leaf in 0..shape.size() {
+    shape.is_leaf(leaf) and shape.is_within(leaf, node) and selection.states[leaf] != state
+  }
+
+  prove shape.is_within(node, node)
+  if not shape.is_leaf(node) {
+    selection.shows_its_children(node, state)
+    links = shape.nodes[node]
+    if selection.states[links.start..links.end].find_where(each => each != state) is some(offset) {
+      child = links.start + offset
+      has_other_leaf(selection, child, state)
+      prove every leaf in 0..shape.size() {
+        if shape.is_within(leaf, child) { shape.is_within(leaf, node) }
+      } by {
+        shape.within_child_is_within_parent(leaf, child, node)
+      }
+    }
+  }
+}
