@@ -3,27 +3,61 @@
 // The marks that a subtree needs depend only on whether it inherits an include or an exclude. The
 // two counts differ by at most one, since a mark on its top turns one case into the other. So each
 // subtree has one vote, for whichever it would rather inherit, and abstains if they cost the same.
-import ./marks { Mark }
+import ./marks { Mark, is_included }
 import ./selection { Selection, State }
+import ./shape { Shape }
+
+part proofs/fewest
 
 pub fn fewest_marks(selection: Selection) -> List<Mark?> {
+  claim describes(selection, result)
+  claim every rival: List<Mark?> {
+    if describes(selection, rival) { mark_count(result) <= mark_count(rival) }
+  }
+
   margins = count_votes(selection)
   var marks = List<Mark?>(), included = List<Bool>()
   for node, links in selection.shape.nodes {
+    invariant marks.size == node and included.size == node
+    invariant every done in 0..node { is_chosen(selection, margins, marks, included, done) }
+
     inherited = links.parent is some(parent) and included[parent]
-    is_included = should_include(selection.states[node], margins[node], inherited)
-    included.push(is_included)
-    marks.push(if is_included == inherited { none } else { Mark.of(is_included) })
+    includes_node = should_include(selection.states[node], margins[node], inherited)
+    included.push(includes_node)
+    marks.push(if includes_node == inherited { none } else { Mark.of(includes_node) })
+  }
+
+  proof chosen_marks_describe(selection, margins, marks, included)
+  prove every rival: List<Mark?> {
+    if describes(selection, rival) { mark_count(marks) <= mark_count(rival) }
+  } by {
+    no_rival_is_smaller(selection, margins, marks, included, rival)
   }
 
   marks
 }
 
+// Whether these marks include every leaf that's checked, and no other.
+pub spec fn describes(selection: Selection, marks: [Mark?]) -> Bool {
+  marks.size == selection.shape.size() and every leaf in 0..marks.size {
+    if selection.shape.is_leaf(leaf) {
+      is_included(selection.shape, marks, leaf) == (selection.states[leaf] == :checked)
+    }
+  }
+}
+
+pub spec fn mark_count(marks: [Mark?]) -> Int { marks.count(mark => mark is not none) }
+
 // Returns each node's margin, which is its children's votes to include less their votes to exclude.
 // The node's own vote is that margin's sign. A leaf votes for its state.
 fn count_votes(selection: Selection) -> List<Int> {
+  claim are_margins(selection, result)
+
   var margins = List.filled(selection.shape.size(), 0)
   for node in reverse 0..margins.size {
+    invariant margins.size == selection.shape.size()
+    invariant every done in node..margins.size { has_margin(selection, margins, done) }
+
     links = selection.shape.nodes[node]
     margins[node] = if selection.shape.is_leaf(node) {
       if selection.states[node] == :checked { 1 } else { -1 }

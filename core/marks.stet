@@ -14,11 +14,26 @@ pub fn Mark.of(is_included: Bool) -> Mark {
 pub fn included_nodes(shape: Shape, marks: [Mark?]) -> List<Bool> {
   require marks.size == shape.size()
 
+  claim result.size == shape.size()
+  claim every node in 0..shape.size() { result[node] == is_included(shape, marks, node) }
+
   var included = List<Bool>()
   for node, links in shape.nodes {
+    invariant included.size == node
+    invariant every done in 0..node { included[done] == is_included(shape, marks, done) }
+
     inherited = links.parent is some(parent) and included[parent]
     included.push(if marks[node] is some(mark) { mark == :include } else { inherited })
   }
 
   included
+}
+
+// Whether the nearest mark at or above a node is an include.
+pub spec fn is_included(shape: Shape, marks: [Mark?], node: Int) -> Bool {
+  decreases max(node, 0)
+
+  links = shape.nodes.get(node) else return false
+  if node < marks.size and marks[node] is some(mark) { return mark == :include }
+  links.parent is some(parent) and is_included(shape, marks, parent)
 }

@@ -1,0 +1,228 @@
+// Why no description is smaller than the one that fewest_marks finds. Nothing here is compiled.
+//
+// Take any rival description. Where a subtree inherits something else under the rival, that costs
+// or saves it one mark, which is its `handicap`. At each node, the rival's extra mark and the
+// children's handicaps add up to at least the node's own. Summed over the tree, the handicaps
+// cancel, since the roots have none. What's left says that the rival has at least as many marks.
+part of fewest
+
+spec fn has_margin(selection: Selection, margins: [Int], node: Int) -> Bool {
+  links = selection.shape.nodes.get(node) else return false
+  margins.size == selection.shape.size()
+    and margins[node]
+      == if links.start == links.end {
+        if selection.states[node] == :checked { 1 } else { -1 }
+      } else {
+        margins[links.start..links.end].sum(margin => vote(margin))
+      }
+}
+
+spec fn vote(margin: Int) -> Int {
+  if margin > 0 { 1 } else if margin < 0 { -1 } else { 0 }
+}
+
+spec fn are_margins(selection: Selection, margins: [Int]) -> Bool {
+  margins.size == selection.shape.size()
+    and every node in 0..margins.size { has_margin(selection, margins, node) }
+}
+
+// Whether a node has the mark that the pass down the tree gives it.
+spec fn is_chosen(
+  selection: Selection,
+  margins: [Int],
+  marks: [Mark?],
+  included: [Bool],
+  node: Int,
+) -> Bool {
+  links = selection.shape.nodes.get(node) else return false
+  if node >= marks.size or node >= included.size or node >= margins.size { return false }
+  inherited = links.parent is some(parent) and included[parent]
+  included[node] == should_include(selection.states[node], margins[node], inherited)
+    and marks[node]
+      == if included[node] == inherited { none } else { some(Mark.of(included[node])) }
+}
+
+spec fn are_chosen(selection: Selection, margins: [Int], marks: [Mark?], included: [Bool]) -> Bool {
+  marks.size == selection.shape.size()
+    and included.size == marks.size
+    and every node in 0..marks.size { is_chosen(selection, margins, marks, included, node) }
+}
+
+proof fn chosen_marks_describe(
+  selection: Selection,
+  margins: [Int],
+  marks: [Mark?],
+  included: [Bool],
+) {
+  require are_chosen(selection, margins, marks, included)
+  claim describes(selection, marks)
+
+  prove every node in 0..marks.size { is_included(selection.shape, marks, node) == included[node] }
+}
+
+// A subtree that isn't mixed votes for its state.
+proof fn votes_for_its_state(selection: Selection, margins: [Int], node: Int) {
+  require are_margins(selection, margins), 0 <= node < margins.size
+  decreases margins.size - node
+
+  claim if selection.states[node] == :checked { margins[node] > 0 }
+  claim if selection.states[node] == :unchecked { margins[node] < 0 }
+
+  links = selection.shape.nodes[node]
+  state = selection.states[node]
+  prove has_margin(selection, margins, node)
+  if links.start < links.end and state != :mixed {
+    selection.shows_its_children(node, state)
+    unanimous = if state == :checked { 1 } else { -1 }
+    prove every child in links.start..links.end { vote(margins[child]) == unanimous } by {
+      votes_for_its_state(selection, margins, child)
+    }
+
+    sum_bounds(margins[links.start..links.end], margin => vote(margin), unanimous, unanimous)
+  }
+}
+
+// How many more marks a subtree needs for what it inherits from the rival.
+spec fn handicap(shape: Shape, margins: [Int], included: [Bool], rival: [Mark?], node: Int) -> Int {
+  if not 0 <= node < shape.size() or node >= margins.size or node >= included.size { return 0 }
+  parent = shape.nodes[node].parent else return 0
+  if included[parent] == is_included(shape, rival, parent) { return 0 }
+  if included[parent] { vote(margins[node]) } else { -vote(margins[node]) }
+}
+
+spec fn handicaps(shape: Shape, margins: [Int], included: [Bool], rival: [Mark?]) -> [Int] {
+  claim result.size == shape.size()
+  claim every node in 0..shape.size() {
+    result[node] == handicap(shape, margins, included, rival, node)
+  }
+
+  range_list(0, shape.size()).map(node => handicap(shape, margins, included, rival, node))
+}
+
+proof fn sum_of_votes(margins: [Int], amounts: [Int], factor: Int) {
+  require -1 <= factor <= 1, amounts.size == margins.size
+  require every at in 0..margins.size { amounts[at] == factor * vote(margins[at]) }
+  claim amounts.sum() == factor * margins.sum(margin => vote(margin))
+}
+
+proof fn rival_pays_at_each_node(
+  selection: Selection,
+  margins: [Int],
+  marks: [Mark?],
+  included: [Bool],
+  rival: [Mark?],
+  node: Int,
+) {
+  require are_margins(selection, margins), are_chosen(selection, margins, marks, included)
+  require describes(selection, rival), 0 <= node < marks.size
+
+  spec amounts = handicaps(selection.shape, margins, included, rival)
+  spec links = selection.shape.nodes[node]
+
+  claim Int(rival[node] is not none)
+      - Int(marks[node] is not none)
+      + amounts[links.start..links.end].sum()
+    >= amounts[node]
+
+  prove has_margin(selection, margins, node)
+    and is_chosen(selection, margins, marks, included, node)
+  votes_for_its_state(selection, margins, node)
+  if links.start < links.end {
+    factor = Int(included[node]) - Int(is_included(selection.shape, rival, node))
+    sum_of_votes(margins[links.start..links.end], amounts[links.start..links.end], factor)
+  } else {
+    selection.shows_its_leaves(node, :checked)
+  }
+}
+
+// A node's amount, if its parent is one of the first `count` nodes.
+spec fn amount_under(shape: Shape, amounts: [Int], count: Int, node: Int) -> Int {
+  if 0 <= node < min(shape.size(), amounts.size)
+      and shape.nodes[node].parent is some(parent)
+      and parent < count {
+    amounts[node]
+  } else {
+    0
+  }
+}
+
+// The total amount of the first `limit` nodes whose parents are among the first `count`.
+spec fn total_under(shape: Shape, amounts: [Int], count: Int, limit: Int) -> Int {
+  if limit <= 0 {
+    0
+  } else {
+    total_under(shape, amounts, count, limit - 1) + amount_under(shape, amounts, count, limit - 1)
+  }
+}
+
+proof fn one_more_parent(shape: Shape, amounts: [Int], parent: Int, limit: Int) {
+  require amounts.size == shape.size(), 0 <= parent < shape.size(), 0 <= limit <= shape.size()
+
+  spec links = shape.nodes[parent]
+
+  claim total_under(shape, amounts, parent + 1, limit)
+    == total_under(shape, amounts, parent, limit)
+      + amounts[min(links.start, limit)..min(links.end, limit)].sum()
+
+  if limit > 0 { one_more_parent(shape, amounts, parent, limit - 1) }
+}
+
+proof fn no_parents_or_all(shape: Shape, amounts: [Int], limit: Int) {
+  require amounts.size == shape.size(), 0 <= limit <= shape.size()
+  require every node, links in shape.nodes { links.parent is not none or amounts[node] == 0 }
+
+  claim total_under(shape, amounts, 0, limit) == 0
+  claim total_under(shape, amounts, shape.size(), limit) == amounts[..limit].sum()
+
+  if limit > 0 { no_parents_or_all(shape, amounts, limit - 1) }
+}
+
+proof fn add_up_nodes(shape: Shape, amounts: [Int], marks: [Mark?], rival: [Mark?], count: Int) {
+  require amounts.size == shape.size(),
+    marks.size == shape.size(),
+    rival.size == shape.size(),
+    0 <= count <= shape.size()
+  require total_under(shape, amounts, 0, shape.size()) == 0
+  require every node, links in shape.nodes {
+    Int(rival[node] is not none)
+        - Int(marks[node] is not none)
+        + amounts[links.start..links.end].sum()
+      >= amounts[node]
+  }
+
+  claim mark_count(rival[..count])
+      - mark_count(marks[..count])
+      + total_under(shape, amounts, count, shape.size())
+    >= amounts[..count].sum()
+
+  if count > 0 {
+    add_up_nodes(shape, amounts, marks, rival, count - 1)
+    one_more_parent(shape, amounts, count - 1, shape.size())
+  }
+}
+
+proof fn no_rival_is_smaller(
+  selection: Selection,
+  margins: [Int],
+  marks: [Mark?],
+  included: [Bool],
+  rival: [Mark?],
+) {
+  require are_margins(selection, margins), are_chosen(selection, margins, marks, included)
+  require describes(selection, rival)
+  claim mark_count(marks) <= mark_count(rival)
+
+  shape = selection.shape
+  amounts = handicaps(shape, margins, included, rival)
+  prove every node, links in shape.nodes {
+    Int(rival[node] is not none)
+        - Int(marks[node] is not none)
+        + amounts[links.start..links.end].sum()
+      >= amounts[node]
+  } by {
+    rival_pays_at_each_node(selection, margins, marks, included, rival, node)
+  }
+
+  no_parents_or_all(shape, amounts, shape.size())
+  add_up_nodes(shape, amounts, marks, rival, shape.size())
+}
