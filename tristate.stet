@@ -2,6 +2,8 @@
 
 pub module
 
+part core/proofs/tristate
+
 import ./core/fewest { fewest_marks }
 import ./core/marks { included_nodes }
 import ./core/selection { Selection }
@@ -36,9 +38,18 @@ pub type Tree<Id: Key + Ordered + Copy + Owned> {
   root_count: Size,
   selection: Selection,
 }
+  claim @root_count <= @ids.size and @ids.size == @selection.shape.size()
 
 // Makes a tree that has only its top level, which may be any number of nodes. None is checked.
 pub fn Tree.new(roots: [Id]) -> Tree<Id> fails Problem<Id> {
+  claim succeeds == roots.all_distinct(id => id)
+  claim if succeeds {
+    every id: Id {
+      result.shown(id) == (if roots.has(id) { some(State.unchecked) } else { none })
+        and result.parent_of(id) is none
+    }
+  }
+
   var ids = Set<Id>()
   add_new_ids(edit ids, roots)
   Tree { ids, root_count: roots.size, selection: Selection.new(roots.size) }
@@ -47,6 +58,26 @@ pub fn Tree.new(roots: [Id]) -> Tree<Id> fails Problem<Id> {
 // Hands over all of a node's children, which inherit its state. With no children, it stays a leaf
 // and can be loaded again.
 pub fn Tree.load(edit self, parent: Id, children: [Id]) fails Problem<Id> {
+  spec before = old self
+
+  claim succeeds
+    == (before.is_leaf(parent)
+      and children.all_distinct(id => id)
+      and every child in children { not before.has(child) })
+  claim if fails { identical(self, before) }
+  claim if succeeds {
+    every child in children {
+      @shown(child) == before.shown(parent) and @parent_of(child) == parent
+    }
+  }
+
+  claim if succeeds {
+    every id: Id {
+      children.has(id)
+        or (@shown(id) == before.shown(id) and @parent_of(id) == before.parent_of(id))
+    }
+  }
+
   node = @node_of(parent)
   if not @selection.shape.is_leaf(node) { fail :already_loaded(parent) }
   add_new_ids(edit @ids, children)
@@ -54,17 +85,42 @@ pub fn Tree.load(edit self, parent: Id, children: [Id]) fails Problem<Id> {
 }
 
 // Checks a node and everything beneath it.
-pub fn Tree.check(edit self, id: Id) fails Problem<Id> { @selection.set(@node_of(id), true) }
+pub fn Tree.check(edit self, id: Id) fails Problem<Id> {
+  claim succeeds == (old self).has(id)
+  claim if succeeds { @is_filled(old self, id, :checked) } else { identical(self, old self) }
+
+  @selection.set(@node_of(id), true)
+}
 
 // Clears a node and everything beneath it.
-pub fn Tree.clear(edit self, id: Id) fails Problem<Id> { @selection.set(@node_of(id), false) }
+pub fn Tree.clear(edit self, id: Id) fails Problem<Id> {
+  claim succeeds == (old self).has(id)
+  claim if succeeds { @is_filled(old self, id, :unchecked) } else { identical(self, old self) }
+
+  @selection.set(@node_of(id), false)
+}
 
 // Does what a click on a box does: it clears a node that's checked, and checks any other.
 pub fn Tree.toggle(edit self, id: Id) fails Problem<Id> {
+  spec wanted = State.of((old self).shown(id) != :checked)
+
+  claim succeeds == (old self).has(id)
+  claim if succeeds { @is_filled(old self, id, wanted) } else { identical(self, old self) }
+
   if @state(id) == :checked { @clear(id) } else { @check(id) }
 }
 
-pub fn Tree.state(self, id: Id) -> State fails Problem<Id> { @selection.states[@node_of(id)] }
+pub fn Tree.state(self, id: Id) -> State fails Problem<Id> {
+  claim succeeds == @has(id)
+  claim if succeeds { @shown(id) == result }
+  claim if succeeds { (result == :checked) == @all_leaves_show(id, :checked) }
+  claim if succeeds { (result == :unchecked) == @all_leaves_show(id, :unchecked) }
+
+  node = @node_of(id)
+  proof leaves_by_id(self, id, :checked)
+  proof leaves_by_id(self, id, :unchecked)
+  @selection.states[node]
+}
 
 // Describes the selection with the fewest marks that can restore it, in ascending order of id.
 pub fn Tree.describe(self) -> Description<Id> {
@@ -103,10 +159,66 @@ fn Tree.ids_between(self, start: Size, end: Size) -> List<Id> {
 
 // Adds all of a batch, or none of it if an id is already there or is repeated.
 fn add_new_ids<Id: Key + Copy + Owned>(edit ids: Set<Id>, batch: [Id]) fails Problem<Id> {
+  claim succeeds == (batch.all_distinct(id => id) and every id in batch { not (old ids).has(id) })
+  claim if fails { identical(ids, old ids) }
+  claim if succeeds { ids.size == old ids.size + batch.size }
+  claim if succeeds {
+    every at in 0..old ids.size { ids.key_at(at) == (old ids).key_at(at) }
+  }
+
+  claim if succeeds {
+    every at, id in batch { ids.key_at(old ids.size + at) == id }
+  }
+
   var seen = Set<Id>()
   for id in batch {
     if ids.has(id) or not seen.add(id) { fail :duplicate(id) }
   }
 
   for id in batch { ids.add(id) }
+}
+
+// The claims above are written in terms of these definitions, which are never compiled.
+
+// What a node shows, or none if it isn't in the tree.
+pub spec fn Tree.shown(self, id: Id) -> State? { @selection.states.get(try @ids.position(id)) }
+
+pub spec fn Tree.parent_of(self, id: Id) -> Id? {
+  parent = try @selection.shape.nodes[try @ids.position(id)].parent
+  @ids.key_at(parent)
+}
+
+pub spec fn Tree.is_leaf(self, id: Id) -> Bool {
+  @ids.position(id) is some(node) and @selection.shape.is_leaf(node)
+}
+
+// Whether a node is `top` itself, or is anywhere beneath it.
+pub spec fn Tree.is_within(self, id: Id, top: Id) -> Bool {
+  @ids.position(id) is some(node)
+    and @ids.position(top) is some(top_node)
+    and @selection.shape.is_within(node, top_node)
+}
+
+pub spec fn Tree.all_leaves_show(self, top: Id, state: State) -> Bool {
+  every id: Id {
+    if @is_leaf(id) and @is_within(id, top) { @shown(id) == state }
+  }
+}
+
+// Whether two trees differ only in what's selected.
+pub spec fn Tree.has_same_nodes(self, other: Tree<Id>) -> Bool {
+  identical(@ids, other.ids)
+    and @root_count == other.root_count
+    and @selection.shape == other.selection.shape
+}
+
+// Whether everything within `top` now shows this state, and every other leaf is as it was.
+pub spec fn Tree.is_filled(self, before: Tree<Id>, top: Id, state: State) -> Bool {
+  @has_same_nodes(before) and every id: Id {
+    if @is_within(id, top) {
+      @shown(id) == state
+    } else if @is_leaf(id) {
+      @shown(id) == before.shown(id)
+    }
+  }
 }
