@@ -4,7 +4,7 @@ pub module
 
 part core/proofs/tristate
 
-import ./core/fewest { fewest_marks }
+import ./core/fewest { describes, fewest_marks, mark_count }
 import ./core/marks { included_nodes }
 import ./core/selection { Selection }
 
@@ -124,20 +124,58 @@ pub fn Tree.state(self, id: Id) -> State fails Problem<Id> {
 
 // Describes the selection with the fewest marks that can restore it, in ascending order of id.
 pub fn Tree.describe(self) -> Description<Id> {
+  claim @is_described_by(result) and every id, _ in result { @has(id) }
+  claim every rival: Description<Id> {
+    if @is_described_by(rival) { result.size <= rival.size }
+  }
+
+  node_marks = fewest_marks(@selection)
   var pairs = List<(Id, Mark)>()
-  for node, node_mark in fewest_marks(@selection) {
+  for node, node_mark in node_marks {
+    invariant pairs.size == mark_count(node_marks[..node])
+    invariant are_pairs_of(@ids, node_marks, pairs, node)
+
     if node_mark is some(mark) { pairs.push((@ids.key_at(node), mark)) }
   }
 
   pairs.sort_with((a, b) => a.0 < b.0)
-  Map.of_pairs(pairs)
+  prove are_pairs_of(@ids, node_marks, pairs, @ids.size)
+  description = Map.of_pairs(pairs)
+
+  prove @marks_by_node(description) == node_marks
+  proof described_by_id(self, description)
+  prove every rival: Description<Id> {
+    if @is_described_by(rival) { description.size <= rival.size }
+  } by {
+    described_by_id(self, rival)
+    has_every_mark(self, rival)
+  }
+
+  description
 }
 
 // Replaces the selection with the one that's described. Every marked node has to be loaded.
 pub fn Tree.apply(edit self, description: Description<Id>) fails Problem<Id> {
+  claim succeeds == every id, _ in description { (old self).has(id) }
+  claim if fails { identical(self, old self) }
+  claim if succeeds { @has_same_nodes(old self) and @is_described_by(description) }
+
   var node_marks = List<Mark?>.filled(@ids.size, none)
-  for id, mark in description { node_marks[@node_of(id)] = mark }
+  for id, mark in description {
+    invariant node_marks.size == @ids.size
+    invariant every done, _ in description { _rest.has(done) or @has(done) }
+    invariant every node in 0..@ids.size {
+      node_marks[node]
+        == if _rest.has(@ids.key_at(node)) { none } else { description.get(@ids.key_at(node)) }
+    }
+
+    node_marks[@node_of(id)] = mark
+  }
+
+  prove @marks_by_node(description) == node_marks
   @selection.set_leaves(included_nodes(@selection.shape, node_marks))
+  prove @marks_by_node(description) == node_marks
+  proof described_by_id(self, description)
 }
 
 pub fn Tree.has(self, id: Id) -> Bool { @ids.has(id) }
@@ -221,4 +259,24 @@ pub spec fn Tree.is_filled(self, before: Tree<Id>, top: Id, state: State) -> Boo
       @shown(id) == before.shown(id)
     }
   }
+}
+
+// Whether the nearest mark at or above a node is an include.
+pub spec fn Tree.is_included_by(self, id: Id, description: Description<Id>) -> Bool {
+  @ids.position(id) is some(node)
+    and marks.is_included(@selection.shape, @marks_by_node(description), node)
+}
+
+// Whether a description includes every leaf that's checked, and no other.
+pub spec fn Tree.is_described_by(self, description: Description<Id>) -> Bool {
+  every id: Id {
+    if @is_leaf(id) { @is_included_by(id, description) == (@shown(id) == :checked) }
+  }
+}
+
+spec fn Tree.marks_by_node(self, description: Description<Id>) -> [Mark?] {
+  claim result.size == @ids.size
+  claim every node in 0..@ids.size { result[node] == description.get(@ids.key_at(node)) }
+
+  @ids.keys().map(id => description.get(id))
 }

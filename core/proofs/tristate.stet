@@ -9,3 +9,41 @@ proof fn leaves_by_id<Id: Key + Ordered + Copy + Owned>(tree: Tree<Id>, top: Id,
 
   if tree.ids.position(top) is some(node) { tree.selection.shows_its_leaves(node, state) }
 }
+
+proof fn described_by_id<Id: Key + Ordered + Copy + Owned>(
+  tree: Tree<Id>,
+  description: Description<Id>,
+) {
+  claim tree.is_described_by(description)
+    == describes(tree.selection, tree.marks_by_node(description))
+
+  prove every node in 0..tree.ids.size { tree.ids.position(tree.ids.key_at(node)) == node }
+}
+
+// No two nodes share a description's entry.
+proof fn has_every_mark<Id: Key + Ordered + Copy + Owned>(
+  tree: Tree<Id>,
+  description: Description<Id>,
+) {
+  claim mark_count(tree.marks_by_node(description)) <= description.size
+
+  marked = tree.ids.keys().filter(id => description.has(id))
+  pigeonhole(marked, id => id, description.keys())
+}
+
+// Whether the pairs are just the marks on the first `count` nodes.
+spec fn are_pairs_of<Id: Key + Ordered + Copy + Owned>(
+  ids: Set<Id>,
+  node_marks: [Mark?],
+  pairs: [(Id, Mark)],
+  count: Int,
+) -> Bool {
+  0 <= count <= ids.size
+    and node_marks.size == ids.size
+    and (every pair in pairs {
+      ids.position(pair.0) is some(node) and node_marks[node] == pair.1
+    })
+    and every node in 0..count {
+      node_marks[node] is none or any pair in pairs { pair.0 == ids.key_at(node) }
+    }
+}
