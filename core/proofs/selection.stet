@@ -191,3 +191,23 @@ proof fn has_other_leaf(selection: Selection, node: Int, state: State) {
     }
   }
 }
+
+pub proof fn Selection.leaves_decide_states(self, other: Selection, node: Int) {
+  require @shape == other.shape, 0 <= node < @shape.size()
+  require every leaf in 0..@shape.size() {
+    if @shape.is_leaf(leaf) {
+      (@states[leaf] == :checked) == (other.states[leaf] == :checked)
+    }
+  }
+
+  claim @states[node] == other.states[node]
+
+  prove every leaf in 0..@shape.size() {
+    if @shape.is_leaf(leaf) { @states[leaf] == other.states[leaf] }
+  }
+
+  @shows_its_leaves(node, :checked)
+  @shows_its_leaves(node, :unchecked)
+  other.shows_its_leaves(node, :checked)
+  other.shows_its_leaves(node, :unchecked)
+}

@@ -47,3 +47,16 @@ spec fn are_pairs_of<Id: Key + Ordered + Copy + Owned>(
       node_marks[node] is none or any pair in pairs { pair.0 == ids.key_at(node) }
     }
 }
+
+// Two trees with the same nodes and the same description show the same everywhere.
+pub proof fn Tree.description_decides_states(self, other: Tree<Id>, description: Description<Id>) {
+  require @has_same_nodes(other), @is_described_by(description), other.is_described_by(description)
+  claim every id: Id { @shown(id) == other.shown(id) }
+
+  described_by_id(self, description)
+  described_by_id(other, description)
+  prove @marks_by_node(description) == other.marks_by_node(description)
+  prove every node in 0..@ids.size { @selection.states[node] == other.selection.states[node] } by {
+    @selection.leaves_decide_states(other.selection, node)
+  }
+}

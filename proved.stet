@@ -1,0 +1,27 @@
+// This file is only here for its proofs. The package's users can't import it.
+import ./tristate { Tree }
+
+// Applying an exported description restores every node, whatever has been selected since.
+pub fn restore<Id: Key + Ordered + Copy + Owned>(edit tree: Tree<Id>, original: Tree<Id>) {
+  proved require tree.has_same_nodes(original)
+
+  claim succeeds and every id: Id { tree.shown(id) == original.shown(id) }
+
+  description = original.describe()
+  tree.apply(description)
+  proof tree.description_decides_states(original, description)
+}
+
+// A generic function is proved for the types that it's called with. These calls add Text to Int.
+pub fn restore_ints(take tree: Tree<Int>) {
+  original = copy tree
+  restore(edit tree, original)
+}
+
+pub fn use_texts(roots: [Text], parent: Text, children: [Text]) {
+  var tree = Tree<Text>.new(roots)
+  original = copy tree
+  tree.toggle(parent)
+  restore(edit tree, original)
+  tree.load(parent, children)
+}
