@@ -2,6 +2,9 @@
 
 pub module
 
+must only panic explicitly
+must terminate
+
 part core/proofs/tristate
 
 import ./core/fewest { describes, fewest_marks, mark_count }
@@ -102,7 +105,7 @@ pub fn Tree.clear(edit self, id: Id) fails Problem<Id> {
 
 // Does what a click on a box does: it clears a node that's checked, and checks any other.
 pub fn Tree.toggle(edit self, id: Id) fails Problem<Id> {
-  spec wanted = State.of((old self).shown(id) != :checked)
+  spec wanted = if (old self).shown(id) == :checked { State.unchecked } else { State.checked }
 
   claim succeeds == (old self).has(id)
   claim if succeeds { @is_filled(old self, id, wanted) } else { identical(self, old self) }
@@ -192,6 +195,8 @@ pub fn Tree.children(self, id: Id) -> List<Id> fails Problem<Id> {
 fn Tree.node_of(self, id: Id) -> Size fails Problem<Id> { @ids.position(id) else fail :unknown(id) }
 
 fn Tree.ids_between(self, start: Size, end: Size) -> List<Id> {
+  require start <= end <= @ids.size
+
   List.filled_by(end - start, offset => @ids.key_at(start + offset))
 }
 

@@ -23,7 +23,7 @@ fn Tally.count(states: [State]) -> Tally {
   }
 }
 
-fn Tally.plus(self, state: State, count: Int) -> Tally {
+inline fn Tally.plus(self, state: State, count: Int) -> Tally {
   match state {
     :unchecked => Tally { ..self, unchecked: @unchecked + count }
     :mixed => Tally { ..self, mixed: @mixed + count }

@@ -31,7 +31,11 @@ pub fn Shape.new(root_count: Size) -> Shape {
 
 pub fn Shape.size(self) -> Size { @nodes.size }
 
-pub fn Shape.is_leaf(self, node: Size) -> Bool { @nodes[node].start == @nodes[node].end }
+pub fn Shape.is_leaf(self, node: Size) -> Bool {
+  require node < @nodes.size
+
+  @nodes[node].start == @nodes[node].end
+}
 
 // Gives a leaf its children, which take the next `count` numbers.
 pub fn Shape.add_children(edit self, parent: Size, count: Size) {
@@ -40,8 +44,8 @@ pub fn Shape.add_children(edit self, parent: Size, count: Size) {
   claim @extends(old self, parent, count)
 
   @nodes[parent].start = @nodes.size
-  @nodes[parent].end = @nodes.size + count
   @nodes.grow_by(count, Links { parent })
+  @nodes[parent].end = @nodes.size
 }
 
 // Whether a node is `top` itself, or is anywhere beneath it.
@@ -64,6 +68,14 @@ pub spec fn Shape.extends(self, earlier: Shape, parent: Int, count: Int) -> Bool
     and @nodes[parent].end == first + count
     and (every node in 0..first { node == parent or @nodes[node] == earlier.nodes[node] })
     and every child in first..first + count { @nodes[child].parent == parent and @is_leaf(child) }
+}
+
+// The other claims rely on is_leaf, so this says what it means in terms of parents alone.
+pub proof fn Shape.leaf_is_not_a_parent(self, node: Size) {
+  require node < @nodes.size
+  claim @is_leaf(node) == every links in @nodes { links.parent != node }
+
+  prove @is_leaf(node) or @nodes[@nodes[node].start].parent == node
 }
 
 pub proof fn Shape.within_child_is_within_parent(self, node: Int, child: Int, parent: Int) {
