@@ -121,7 +121,7 @@ pub fn Tree.state(self, id: Id) -> State fails Problem<Id> {
 
   node = @node_of(id)
   proof leaves_by_id(self, id, :checked)
-  proof leaves_by_id(self, id, :unchecked)
+  proof leaves_by_id(self, id, :unchecked)  // A node that's neither of these is mixed.
   @selection.states[node]
 }
 

@@ -19,6 +19,8 @@ pub fn fewest_marks(selection: Selection) -> List<Mark?> {
   var marks = List<Mark?>(), included = List<Bool>()
   for node, links in selection.shape.nodes {
     invariant marks.size == node and included.size == node
+
+    // Parents come first, so what a node inherits has been decided when its turn comes.
     invariant every done in 0..node { is_chosen(selection, margins, marks, included, done) }
 
     inherited = links.parent is some(parent) and included[parent]
@@ -55,7 +57,7 @@ fn count_votes(selection: Selection) -> List<Int> {
 
   var margins = List.filled(selection.shape.size(), 0)
   for node in reverse 0..margins.size {
-    invariant margins.size == selection.shape.size()
+    // Children come first here, so their votes are final when their parent counts them.
     invariant every done in node..margins.size { has_margin(selection, margins, done) }
 
     links = selection.shape.nodes[node]

@@ -19,7 +19,7 @@ pub fn included_nodes(shape: Shape, marks: [Mark?]) -> List<Bool> {
 
   var included = List<Bool>()
   for node, links in shape.nodes {
-    invariant included.size == node
+    // Parents come first, so each node can look its parent up.
     invariant every done in 0..node { included[done] == is_included(shape, marks, done) }
 
     inherited = links.parent is some(parent) and included[parent]

@@ -84,7 +84,6 @@ pub fn Selection.set(edit self, node: Size, is_checked: Bool) {
   }
 
   was = @states[node]
-  proof settled_states_reach_down(@shape, @states, @tallies)
   if was == State.of(is_checked) {
     proof fills_subtree(@shape, @states, node)
     return
@@ -107,18 +106,17 @@ pub fn Selection.set_leaves(edit self, is_checked: [Bool]) {
   }
 
   for node in reverse 0..@shape.size() {
-    invariant @states.size == @shape.size() and @tallies.size == @shape.size()
     invariant every done in node..@shape.size() {
       is_tally_of_children(@shape, @states, done, @tallies[done])
     }
 
+    // Children come first here, so their states are final when their parent counts them.
     invariant every done in node..@shape.size() {
-      @states[done]
-        == if @shape.is_leaf(done) {
-          State.of(is_checked[done])
-        } else {
-          @tallies[done].parent_state()
-        }
+      if @shape.is_leaf(done) {
+        @states[done] == State.of(is_checked[done])
+      } else {
+        @states[done] == @tallies[done].parent_state()
+      }
     }
 
     links = @shape.nodes[node]
@@ -142,7 +140,6 @@ pub proof fn Selection.shows_its_leaves(self, node: Int, state: State) {
   }
 
   if @states[node] == state {
-    settled_states_reach_down(@shape, @states, @tallies)
     fills_subtree(@shape, @states, node)
   } else {
     has_other_leaf(self, node, state)
@@ -240,18 +237,12 @@ fn update_ancestors(
   while states[child] != child_was and shape.nodes[child].parent is some(parent) {
     invariant child <= node and states_follow_tallies(shape, states, tallies)
     invariant tallies_are_right(shape, states.with_item_at(child, child_was), tallies)
-    invariant every other in 0..shape.size() {
-      if other >= node or shape.is_leaf(other) { states[other] == (old states)[other] }
-    }
 
     decreases child
 
-    proof one_change(shape, states, tallies, child, child_was)
     tallies[parent] = tallies[parent].plus(child_was, -1).plus(states[child], 1)
     child_was = states[parent]
     states[parent] = tallies[parent].parent_state()
     child = parent
   }
-
-  proof one_change(shape, states, tallies, child, child_was)
 }

@@ -74,8 +74,6 @@ pub spec fn Shape.extends(self, earlier: Shape, parent: Int, count: Int) -> Bool
 pub proof fn Shape.leaf_is_not_a_parent(self, node: Size) {
   require node < @nodes.size
   claim @is_leaf(node) == every links in @nodes { links.parent != node }
-
-  prove @is_leaf(node) or @nodes[@nodes[node].start].parent == node
 }
 
 pub proof fn Shape.within_child_is_within_parent(self, node: Int, child: Int, parent: Int) {

@@ -70,15 +70,12 @@ proof fn votes_for_its_state(selection: Selection, margins: [Int], node: Int) {
 
   links = selection.shape.nodes[node]
   state = selection.states[node]
-  prove has_margin(selection, margins, node)
   if links.start < links.end and state != :mixed {
     selection.shows_its_children(node, state)
     unanimous = if state == :checked { 1 } else { -1 }
     prove every child in links.start..links.end { vote(margins[child]) == unanimous } by {
       votes_for_its_state(selection, margins, child)
     }
-
-    sum_bounds(margins[links.start..links.end], margin => vote(margin), unanimous, unanimous)
   }
 }
 
@@ -124,14 +121,10 @@ proof fn rival_pays_at_each_node(
       + amounts[links.start..links.end].sum()
     >= amounts[node]
 
-  prove has_margin(selection, margins, node)
-    and is_chosen(selection, margins, marks, included, node)
   votes_for_its_state(selection, margins, node)
   if links.start < links.end {
     factor = Int(included[node]) - Int(is_included(selection.shape, rival, node))
     sum_of_votes(margins[links.start..links.end], amounts[links.start..links.end], factor)
-  } else {
-    selection.shows_its_leaves(node, :checked)
   }
 }
 

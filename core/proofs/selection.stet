@@ -50,11 +50,6 @@ spec fn reaches_down(shape: Shape, states: [State]) -> Bool {
   }
 }
 
-proof fn settled_states_reach_down(shape: Shape, states: [State], tallies: [Tally]) {
-  require tallies_are_right(shape, states, tallies), states_follow_tallies(shape, states, tallies)
-  claim reaches_down(shape, states)
-}
-
 proof fn full_tally(shape: Shape, states: [State], node: Int, tally: Tally, state: State) {
   require children_show(shape, states, node, state)
   claim is_tally_of_children(shape, states, node, tally) == is_full(shape, node, tally, state)
@@ -64,8 +59,6 @@ proof fn uniform_tallies(shape: Shape, states: [State], tallies: [Tally]) {
   require tallies_are_right(shape, states, tallies), reaches_down(shape, states)
   claim every node in 0..shape.size() {
     states[node] == :mixed or is_full(shape, node, tallies[node], states[node])
-  } by {
-    full_tally(shape, states, node, tallies[node], states[node])
   }
 }
 
@@ -112,41 +105,7 @@ proof fn filled_tallies(
   prove every node in 0..shape.size() {
     is_tally_of_children(shape, stale, node, tallies[node])
   } by {
-    links = shape.nodes[node]
-    if shape.is_within(node, top) {
-      prove every child in links.start..links.end { shape.is_within(child, top) }
-      full_tally(shape, stale, node, tallies[node], states[top])
-    } else {
-      prove every child in links.start..links.end {
-        child == top or not shape.is_within(child, top)
-      }
-
-      prove stale[links.start..links.end] == before[links.start..links.end]
-    }
-  }
-}
-
-spec fn shift(was: State, now: State, state: State) -> Int { Int(now == state) - Int(was == state) }
-
-// A change to one node's state moves one count in its parent's tally, and touches no other tally.
-proof fn one_change(shape: Shape, states: [State], tallies: [Tally], child: Int, was: State) {
-  require 0 <= child < states.size,
-    tallies_are_right(shape, states.with_item_at(child, was), tallies)
-  claim every node in 0..shape.size() {
-    shape.nodes[child].parent == node or is_tally_of_children(shape, states, node, tallies[node])
-  } by {
-    links = shape.nodes[node]
-    prove states.with_item_at(child, was)[links.start..links.end] == states[links.start..links.end]
-  }
-
-  claim if shape.nodes[child].parent is some(parent) {
-    every tally: Tally {
-      if tally.unchecked == tallies[parent].unchecked + shift(was, states[child], :unchecked)
-          and tally.mixed == tallies[parent].mixed + shift(was, states[child], :mixed)
-          and tally.checked == tallies[parent].checked + shift(was, states[child], :checked) {
-        is_tally_of_children(shape, states, parent, tally)
-      }
-    }
+    if shape.is_within(node, top) { full_tally(shape, stale, node, tallies[node], states[top]) }
   }
 }
 
@@ -162,8 +121,6 @@ pub proof fn Selection.shows_its_children(self, node: Int, state: State) {
   if children_show(@shape, @states, node, state) {
     full_tally(@shape, @states, node, @tallies[node], state)
   }
-
-  settled_states_reach_down(@shape, @states, @tallies)
 }
 
 proof fn has_other_leaf(selection: Selection, node: Int, state: State) {
@@ -176,9 +133,7 @@ proof fn has_other_leaf(selection: Selection, node: Int, state: State) {
     shape.is_leaf(leaf) and shape.is_within(leaf, node) and selection.states[leaf] != state
   }
 
-  prove shape.is_within(node, node)
   if not shape.is_leaf(node) {
-    selection.shows_its_children(node, state)
     links = shape.nodes[node]
     if selection.states[links.start..links.end].find_where(each => each != state) is some(offset) {
       child = links.start + offset
@@ -201,10 +156,6 @@ pub proof fn Selection.leaves_decide_states(self, other: Selection, node: Int) {
   }
 
   claim @states[node] == other.states[node]
-
-  prove every leaf in 0..@shape.size() {
-    if @shape.is_leaf(leaf) { @states[leaf] == other.states[leaf] }
-  }
 
   @shows_its_leaves(node, :checked)
   @shows_its_leaves(node, :unchecked)

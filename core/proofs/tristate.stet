@@ -5,8 +5,6 @@ proof fn leaves_by_id<Id: Key + Ordered + Copy + Owned>(tree: Tree<Id>, top: Id,
   require tree.has(top), state != :mixed
   claim (tree.shown(top) == state) == tree.all_leaves_show(top, state)
 
-  prove every node in 0..tree.ids.size { tree.ids.position(tree.ids.key_at(node)) == node }
-
   if tree.ids.position(top) is some(node) { tree.selection.shows_its_leaves(node, state) }
 }
 
@@ -16,8 +14,6 @@ proof fn described_by_id<Id: Key + Ordered + Copy + Owned>(
 ) {
   claim tree.is_described_by(description)
     == describes(tree.selection, tree.marks_by_node(description))
-
-  prove every node in 0..tree.ids.size { tree.ids.position(tree.ids.key_at(node)) == node }
 }
 
 // No two nodes share a description's entry.
@@ -54,8 +50,6 @@ pub proof fn Tree.description_decides_states(self, other: Tree<Id>, description:
   claim every id: Id { @shown(id) == other.shown(id) }
 
   described_by_id(self, description)
-  described_by_id(other, description)
-  prove @marks_by_node(description) == other.marks_by_node(description)
   prove every node in 0..@ids.size { @selection.states[node] == other.selection.states[node] } by {
     @selection.leaves_decide_states(other.selection, node)
   }
