@@ -56,6 +56,7 @@ fn expect_described(tree: Tree<Int>, model: Model) {
 
   var restored = model.empty_tree()
   restored.apply(description)
+  expect restored.describe() == description  // Its nodes were loaded in another order.
   expect_same_states(restored, model)
 }
 
