@@ -12,3 +12,8 @@
 5. No description with fewer marks could do that.
 6. A call that's refused changes nothing.
 7. Describing takes time roughly linear in the loaded tree, however deep or wide that is.
+
+## Other rules
+- Loading an empty list of children leaves the node a leaf, and it can be loaded again.
+- Nodes can't be removed or moved, and the roots are fixed when the tree is made.
+- `apply` accepts marks that are redundant, and doesn't remember them. A parent shows its leaves, whatever its own mark was.
