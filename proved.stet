@@ -12,16 +12,30 @@ pub fn restore<Id: Key + Ordered + Copy + Owned>(edit tree: Tree<Id>, original: 
   proof tree.description_decides_states(original, description)
 }
 
+// Checking, clearing, toggling and applying keep the same nodes, so they can't disturb the tree
+// that a caller draws.
+pub proof fn same_nodes_draw_alike<Id: Key + Ordered + Copy + Owned>(a: Tree<Id>, b: Tree<Id>) {
+  require a.has_same_nodes(b)
+
+  claim a.root_list() == b.root_list()
+  claim every id: Id {
+    a.child_list(id) == b.child_list(id) and a.parent_of(id) == b.parent_of(id)
+  }
+}
+
 // A generic function is proved for the types that it's called with. These calls add Text to Int.
 pub fn restore_ints(take tree: Tree<Int>) {
   original = copy tree
   restore(edit tree, original)
+  proof same_nodes_draw_alike(tree, original)
 }
 
 pub fn use_texts(roots: [Text], parent: Text, children: [Text]) {
   var tree = Tree<Text>.new(roots)
   original = copy tree
   tree.toggle(parent)
+  proof same_nodes_draw_alike(tree, original)
   restore(edit tree, original)
   tree.load(parent, children)
+  _ = (tree.roots(), tree.children(parent))
 }

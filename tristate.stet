@@ -42,10 +42,15 @@ pub type Tree<Id: Key + Ordered + Copy + Owned> {
   selection: Selection,
 }
   claim @root_count <= @ids.size and @ids.size == @selection.shape.size()
+  // The roots come first.
+  claim every node, links in @selection.shape.nodes {
+    (links.parent is none) == (node < @root_count)
+  }
 
 // Makes a tree that has only its top level, which may be any number of nodes. None is checked.
 pub fn Tree.new(roots: [Id]) -> Tree<Id> fails Problem<Id> {
   claim succeeds == roots.all_distinct(id => id)
+  claim if succeeds { result.root_list() == roots }
   claim if succeeds {
     every id: Id {
       result.shown(id) == (if roots.has(id) { some(State.unchecked) } else { none })
@@ -80,6 +85,12 @@ pub fn Tree.load(edit self, parent: Id, children: [Id]) fails Problem<Id> {
         or (@shown(id) == before.shown(id) and @parent_of(id) == before.parent_of(id))
     }
   }
+
+  claim if succeeds {
+    @child_list(parent) == children and @root_list() == before.root_list()
+  }
+
+  claim every id: Id { id == parent or @child_list(id) == before.child_list(id) }
 
   node = @node_of(parent)
   if not @selection.shape.is_leaf(node) { fail :already_loaded(parent) }
@@ -181,13 +192,33 @@ pub fn Tree.apply(edit self, description: Description<Id>) fails Problem<Id> {
   proof described_by_id(self, description)
 }
 
-pub fn Tree.has(self, id: Id) -> Bool { @ids.has(id) }
+pub fn Tree.has(self, id: Id) -> Bool {
+  claim result == (@shown(id) is not none)
+
+  @ids.has(id)
+}
 
 // Returns the top level, in the order that it was given.
-pub fn Tree.roots(self) -> List<Id> { @ids_between(0, @root_count) }
+pub fn Tree.roots(self) -> List<Id> {
+  claim result == @root_list() and result.all_distinct(id => id)
+  claim every id: Id { result.has(id) == (@has(id) and @parent_of(id) is none) }
+
+  @ids_between(0, @root_count)
+}
 
 // Returns a node's children in the order that they were given, which is empty until they load.
 pub fn Tree.children(self, id: Id) -> List<Id> fails Problem<Id> {
+  claim succeeds == @has(id)
+  claim if succeeds {
+    result == @child_list(id) and result.all_distinct(child => child)
+  }
+
+  claim if succeeds {
+    every other: Id { result.has(other) == (@parent_of(other) == id) }
+  }
+
+  claim if succeeds { result.is_empty() == @is_leaf(id) }
+
   links = @selection.shape.nodes[@node_of(id)]
   @ids_between(links.start, links.end)
 }
@@ -196,6 +227,8 @@ fn Tree.node_of(self, id: Id) -> Size fails Problem<Id> { @ids.position(id) else
 
 fn Tree.ids_between(self, start: Size, end: Size) -> List<Id> {
   require start <= end <= @ids.size
+
+  claim result == @ids.keys()[start..end]
 
   List.filled_by(end - start, offset => @ids.key_at(start + offset))
 }
@@ -229,6 +262,15 @@ pub spec fn Tree.shown(self, id: Id) -> State? { @selection.states.get(try @ids.
 pub spec fn Tree.parent_of(self, id: Id) -> Id? {
   parent = try @selection.shape.nodes[try @ids.position(id)].parent
   @ids.key_at(parent)
+}
+
+pub spec fn Tree.root_list(self) -> [Id] { @ids.keys()[..@root_count] }
+
+// A node's children in order, which is empty if it isn't in the tree.
+pub spec fn Tree.child_list(self, id: Id) -> [Id] {
+  node = @ids.position(id) else return []
+  links = @selection.shape.nodes[node]
+  @ids.keys()[links.start..links.end]
 }
 
 pub spec fn Tree.is_leaf(self, id: Id) -> Bool {

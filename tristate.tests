@@ -22,6 +22,14 @@ test "nodes keep the order that they were given in" {
   expect tree.children("tmp") fails :unknown("tmp")
 }
 
+test "long lists of roots and children come back whole" {
+  roots = List.filled_by(1000, n => -n)
+  children = List.filled_by(1000, n => 1000 - n)
+  var tree = Tree<Int>.new(roots)
+  tree.load(-500, children)
+  expect tree.roots() == roots and tree.children(-500) == children
+}
+
 test "roots can't be repeated" { expect Tree<Int>.new([1, 2, 1]) fails :duplicate(1) }
 
 test "a load that's refused changes nothing" {

@@ -8,6 +8,11 @@ fn Model.nodes(self) -> List<Int> { List.filled_by(@parents.size, node => node) 
 
 fn Model.is_leaf(self, node: Int) -> Bool { not @parents.has(node) }
 
+// With no parent, this returns the roots.
+fn Model.children(self, parent: Int?) -> List<Int> {
+  @nodes().filter(node => @parents[node] == parent)
+}
+
 fn Model.is_at_or_beneath(self, node: Int, top: Int) -> Bool {
   node == top or (@parents[node] is some(parent) and @is_at_or_beneath(parent, top))
 }
@@ -47,6 +52,15 @@ fn expect_same_states(tree: Tree<Int>, model: Model) {
   for node in model.nodes() { expect tree.state(node) == model.state(node) }
 }
 
+fn expect_same_shape(tree: Tree<Int>, model: Model) {
+  expect tree.roots() == model.children(none)
+  for node in model.nodes() {
+    expect tree.has(node) and tree.children(node) == model.children(node)
+  }
+
+  expect not tree.has(model.parents.size)
+}
+
 fn expect_described(tree: Tree<Int>, model: Model) {
   description = tree.describe()
   expect description.keys().is_sorted()
@@ -65,7 +79,9 @@ type Count = Int where 0 <= it <= 4
 // A step's u8 picks one of the nodes so far.
 type Step = load(u8, Count) | check(u8) | clear(u8) | toggle(u8) | apply(List<(u8, Mark)>)
 
-test "the states and the description agree with the model after every step" (steps: List<Step>) {
+test "the shape, the states and the description agree with the model after every step" (
+  steps: List<Step>,
+) {
   var tree = Tree<Int>.new([0, 1])
   var model = Model { parents: [none, none], is_checked: [false, false] }
   for step in steps {
@@ -101,6 +117,7 @@ test "the states and the description agree with the model after every step" (ste
       }
     }
 
+    expect_same_shape(tree, model)
     expect_same_states(tree, model)
     expect_described(tree, model)
   }
@@ -133,11 +150,8 @@ fn all_descriptions(size: Int) -> List<Description<Int>> {
 }
 
 fn Model.empty_tree(self) -> Tree<Int> {
-  var tree = Tree<Int>.new(@nodes().filter(node => @parents[node] is none))
-  for parent in @nodes() {
-    tree.load(parent, @nodes().filter(node => @parents[node] == parent))
-  }
-
+  var tree = Tree<Int>.new(@children(none))
+  for parent in @nodes() { tree.load(parent, @children(parent)) }
   tree
 }
 
@@ -149,6 +163,7 @@ test "no description of a forest of up to six nodes is smaller than the one expo
   for parents in all_shapes(size) {
     var model = Model { parents, is_checked: [] }
     var tree = model.empty_tree()
+    expect_same_shape(tree, model)
     leaves = model.nodes().filter(node => model.is_leaf(node))
     for rival in descriptions {
       tree.apply(rival)
