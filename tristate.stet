@@ -143,18 +143,22 @@ pub fn Tree.describe(self) -> Description<Id> {
     if @is_described_by(rival) { result.size <= rival.size }
   }
 
+  claim result.keys().is_sorted()
+
   node_marks = fewest_marks(@selection)
   var pairs = List<(Id, Mark)>()
   for node, node_mark in node_marks {
     invariant pairs.size == mark_count(node_marks[..node])
     invariant are_pairs_of(@ids, node_marks, pairs, node)
+    invariant pairs.all_distinct(pair => pair.0)
+    invariant every pair in pairs { @ids.position(pair.0) is some(done) and done < node }
 
     if node_mark is some(mark) { pairs.push((@ids.key_at(node), mark)) }
   }
 
   pairs.sort_with((a, b) => a.0 < b.0)
   prove are_pairs_of(@ids, node_marks, pairs, @ids.size)
-  description = Map.of_pairs(pairs)
+  description = map_in_order(pairs)
 
   prove @marks_by_node(description) == node_marks
   proof described_by_id(self, description)
@@ -231,6 +235,27 @@ fn Tree.ids_between(self, start: Size, end: Size) -> List<Id> {
   claim result == @ids.keys()[start..end]
 
   List.filled_by(end - start, offset => @ids.key_at(start + offset))
+}
+
+// This is `Map.of_pairs`, whose own claims don't say that it keeps the order.
+fn map_in_order<Id: Key + Ordered + Copy + Owned>(take pairs: List<(Id, Mark)>) -> Description<Id> {
+  proved require pairs.all_distinct(pair => pair.0)
+
+  claim result.size == old pairs.size
+  claim every at, pair in old pairs { result.key_at(at) == pair.0 and result.get(pair.0) == pair.1 }
+
+  var description = Description<Id>()
+  description.reserve(pairs.size)
+  for at, (id, mark) in take pairs {
+    invariant description.size == at
+    invariant every done, pair in (old pairs)[..at] {
+      description.key_at(done) == pair.0 and description.get(pair.0) == pair.1
+    }
+
+    description[id] = mark
+  }
+
+  description
 }
 
 // Adds all of a batch, or none of it if an id is already there or is repeated.

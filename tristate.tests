@@ -153,6 +153,15 @@ test "an exception is an exclude, and marks come in order of id" {
   expect tree.describe().keys() == ["cv", "home"]
 }
 
+test "marks come in order of id, however many there are" {
+  count = each(3, 199, 200, 5000)
+  roots = List.filled_by(count, n => n * 7919 % 10_007)
+  var tree = Tree<Int>.new(roots)
+  for root in roots { tree.check(root) }
+  expect not roots.is_sorted()
+  expect tree.describe().keys() == roots.sorted()
+}
+
 test "in a tie, a mixed node goes without a mark" {
   var tree = folders()
   tree.check("docs")
