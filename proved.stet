@@ -1,4 +1,10 @@
 // This file is only here for its proofs. The package's users can't import it.
+
+// This covers tristate.stet too, which can't say so itself. A user's release would then try to
+// prove the guards in its generic code without the claims that they rest on, and fail
+// (test/importer.sh).
+must only panic explicitly
+
 import ./tristate { Tree }
 
 // Applying an exported description restores every node, whatever has been selected since.
@@ -23,19 +29,21 @@ pub proof fn same_nodes_draw_alike<Id: Key + Ordered + Copy + Owned>(a: Tree<Id>
   }
 }
 
-// A generic function is proved for the types that it's called with. These calls add Text to Int.
-pub fn restore_ints(take tree: Tree<Int>) {
-  original = copy tree
-  restore(edit tree, original)
-  proof same_nodes_draw_alike(tree, original)
-}
-
-pub fn use_texts(roots: [Text], parent: Text, children: [Text]) {
-  var tree = Tree<Text>.new(roots)
+// A generic function is proved for the types that it's called with, so this makes every call.
+fn make_every_call<Id: Key + Ordered + Copy + Owned>(roots: [Id], parent: Id, children: [Id]) {
+  var tree = Tree<Id>.new(roots)
   original = copy tree
   tree.toggle(parent)
   proof same_nodes_draw_alike(tree, original)
   restore(edit tree, original)
   tree.load(parent, children)
-  _ = (tree.roots(), tree.children(parent))
+  _ = (tree.has(parent), tree.roots(), tree.children(parent))
+}
+
+pub fn use_ints(roots: [Int], parent: Int, children: [Int]) {
+  make_every_call(roots, parent, children)
+}
+
+pub fn use_texts(roots: [Text], parent: Text, children: [Text]) {
+  make_every_call(roots, parent, children)
 }

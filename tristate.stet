@@ -2,7 +2,6 @@
 
 pub module
 
-must only panic explicitly
 must terminate
 
 part core/proofs/tristate

@@ -3,6 +3,9 @@
 // The marks that a subtree needs depend only on whether it inherits an include or an exclude. The
 // two counts differ by at most one, since a mark on its top turns one case into the other. So each
 // subtree has one vote, for whichever it would rather inherit, and abstains if they cost the same.
+
+must only panic explicitly
+
 import ./marks { Mark, is_included }
 import ./selection { Selection, State }
 import ./shape { Shape }

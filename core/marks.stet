@@ -1,4 +1,7 @@
 // Descriptions of a selection, as lists that have a mark or none for each node of a Shape.
+
+must only panic explicitly
+
 import bytes { Bytes }
 import json { Json }
 import ./shape { Shape }

@@ -1,4 +1,7 @@
 // What each node of a Shape shows.
+
+must only panic explicitly
+
 import ./shape { Shape }
 
 part proofs/selection

@@ -3,6 +3,8 @@
 // A parent always has a lower number than its children. So a forward loop goes from the roots down,
 // a reverse loop goes from the leaves up, and no depth of tree can overflow the stack.
 
+must only panic explicitly
+
 // Siblings arrive together, so a node's children are the numbers in `start..end`.
 pub data Links { parent: Size?, start: Size = 0, end: Size = 0 }
 
