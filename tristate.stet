@@ -49,6 +49,7 @@ pub type Tree<Id: Key + Ordered + Copy + Owned> {
 // Makes a tree that has only its top level, which may be any number of nodes. None is checked.
 pub fn Tree.new(roots: [Id]) -> Tree<Id> fails Problem<Id> {
   claim succeeds == roots.all_distinct(id => id)
+  claim if fails { fails :duplicate(id) and roots.count_of(id) > 1 }
   claim if succeeds { result.root_list() == roots }
   claim if succeeds {
     every id: Id {
@@ -72,6 +73,9 @@ pub fn Tree.load(edit self, parent: Id, children: [Id]) fails Problem<Id> {
       and children.all_distinct(id => id)
       and every child in children { not before.has(child) })
   claim if fails { identical(self, before) }
+  claim if fails :unknown(id) { id == parent and not before.has(id) }
+  claim if fails :already_loaded(id) { id == parent and not before.child_list(id).is_empty() }
+  claim if fails :duplicate(id) { children.count_of(id) + Int(before.has(id)) > 1 }
   claim if succeeds {
     every child in children {
       @shown(child) == before.shown(parent) and @parent_of(child) == parent
@@ -99,7 +103,7 @@ pub fn Tree.load(edit self, parent: Id, children: [Id]) fails Problem<Id> {
 
 // Checks a node and everything beneath it.
 pub fn Tree.check(edit self, id: Id) fails Problem<Id> {
-  claim succeeds == (old self).has(id)
+  claim if (old self).has(id) { succeeds } else { fails :unknown(named) and named == id }
   claim if succeeds { @is_filled(old self, id, :checked) } else { identical(self, old self) }
 
   @selection.set(@node_of(id), true)
@@ -107,7 +111,7 @@ pub fn Tree.check(edit self, id: Id) fails Problem<Id> {
 
 // Clears a node and everything beneath it.
 pub fn Tree.clear(edit self, id: Id) fails Problem<Id> {
-  claim succeeds == (old self).has(id)
+  claim if (old self).has(id) { succeeds } else { fails :unknown(named) and named == id }
   claim if succeeds { @is_filled(old self, id, :unchecked) } else { identical(self, old self) }
 
   @selection.set(@node_of(id), false)
@@ -117,14 +121,14 @@ pub fn Tree.clear(edit self, id: Id) fails Problem<Id> {
 pub fn Tree.toggle(edit self, id: Id) fails Problem<Id> {
   spec wanted = if (old self).shown(id) == :checked { State.unchecked } else { State.checked }
 
-  claim succeeds == (old self).has(id)
+  claim if (old self).has(id) { succeeds } else { fails :unknown(named) and named == id }
   claim if succeeds { @is_filled(old self, id, wanted) } else { identical(self, old self) }
 
   if @state(id) == :checked { @clear(id) } else { @check(id) }
 }
 
 pub fn Tree.state(self, id: Id) -> State fails Problem<Id> {
-  claim succeeds == @has(id)
+  claim if @has(id) { succeeds } else { fails :unknown(named) and named == id }
   claim if succeeds { @shown(id) == result }
   claim if succeeds { (result == :checked) == @all_leaves_show(id, :checked) }
   claim if succeeds { (result == :unchecked) == @all_leaves_show(id, :unchecked) }
@@ -175,6 +179,7 @@ pub fn Tree.describe(self) -> Description<Id> {
 pub fn Tree.apply(edit self, description: Description<Id>) fails Problem<Id> {
   claim succeeds == every id, _ in description { (old self).has(id) }
   claim if fails { identical(self, old self) }
+  claim if fails { fails :unknown(id) and description.has(id) and not @has(id) }
   claim if succeeds { @has_same_nodes(old self) and @is_described_by(description) }
 
   var node_marks = List<Mark?>.filled(@ids.size, none)
@@ -211,7 +216,7 @@ pub fn Tree.roots(self) -> List<Id> {
 
 // Returns a node's children in the order that they were given, which is empty until they load.
 pub fn Tree.children(self, id: Id) -> List<Id> fails Problem<Id> {
-  claim succeeds == @has(id)
+  claim if @has(id) { succeeds } else { fails :unknown(named) and named == id }
   claim if succeeds {
     result == @child_list(id) and result.all_distinct(child => child)
   }
@@ -261,6 +266,10 @@ fn map_in_order<Id: Key + Ordered + Copy + Owned>(take pairs: List<(Id, Mark)>) 
 fn add_new_ids<Id: Key + Copy + Owned>(edit ids: Set<Id>, batch: [Id]) fails Problem<Id> {
   claim succeeds == (batch.all_distinct(id => id) and every id in batch { not (old ids).has(id) })
   claim if fails { identical(ids, old ids) }
+  claim if fails {
+    fails :duplicate(id) and batch.count_of(id) + Int(ids.has(id)) > 1
+  }
+
   claim if succeeds { ids.size == old ids.size + batch.size }
   claim if succeeds {
     every at in 0..old ids.size { ids.key_at(at) == (old ids).key_at(at) }
@@ -271,11 +280,29 @@ fn add_new_ids<Id: Key + Copy + Owned>(edit ids: Set<Id>, batch: [Id]) fails Pro
   }
 
   var seen = Set<Id>()
-  for id in batch {
+  for at, id in batch {
+    // The proof can do without this, but then takes a long search.
+    invariant every later in 0..at {
+      every earlier in 0..later { batch[earlier] != batch[later] }
+    }
+
+    invariant every other: Id { seen.has(other) == batch[..at].has(other) }
+
+    prove batch.count_of(id) == batch[..at].count_of(id) + 1 + batch[at + 1..].count_of(id)
     if ids.has(id) or not seen.add(id) { fail :duplicate(id) }
   }
 
-  for id in batch { ids.add(id) }
+  prove batch.all_distinct(id => id) and every id in batch { not ids.has(id) }
+  for at, id in batch {
+    invariant ids.size == old ids.size + at
+    invariant every other: Id {
+      ids.has(other) == ((old ids).has(other) or batch[..at].has(other))
+    }
+
+    prove not batch[..at].has(id)
+    prove not ids.has(id)
+    ids.add(id)
+  }
 }
 
 // The claims above are written in terms of these definitions, which are never compiled.
