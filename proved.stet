@@ -5,7 +5,7 @@
 // (test/importer.sh).
 must only panic explicitly
 
-import ./tristate { Tree }
+import ./tristate { Description, Tree }
 
 // Applying an exported description restores every node, whatever has been selected since.
 pub fn restore<Id: Key + Ordered + Copy + Owned>(edit tree: Tree<Id>, original: Tree<Id>) {
@@ -29,12 +29,42 @@ pub proof fn same_nodes_draw_alike<Id: Key + Ordered + Copy + Owned>(a: Tree<Id>
   }
 }
 
+// The claims speak of leaves, of what's beneath a node and of the nearest mark, which are defined
+// on nodes' numbers. This says what each means in the tree that `roots` and `children` show.
+pub proof fn terms_follow_parents<Id: Key + Ordered + Copy + Owned>(
+  tree: Tree<Id>,
+  id: Id,
+  description: Description<Id>,
+) {
+  require tree.has(id)
+
+  claim tree.is_leaf(id) == every other: Id { tree.parent_of(other) != id }
+  claim if tree.parent_of(id) is some(parent) {
+    tree.has(parent) and not tree.is_within(parent, id)
+  }
+
+  claim every top: Id {
+    tree.is_within(id, top)
+      == (id == top or (tree.parent_of(id) is some(parent) and tree.is_within(parent, top)))
+  }
+
+  claim tree.is_included_by(id, description)
+    == if description.get(id) is some(mark) {
+      mark == :include
+    } else {
+      tree.parent_of(id) is some(parent) and tree.is_included_by(parent, description)
+    }
+
+  prove tree.is_leaf(id) or tree.parent_of(tree.child_list(id)[0]) == id
+}
+
 // A generic function is proved for the types that it's called with, so this makes every call.
 fn make_every_call<Id: Key + Ordered + Copy + Owned>(roots: [Id], parent: Id, children: [Id]) {
   var tree = Tree<Id>.new(roots)
   original = copy tree
   tree.toggle(parent)
   proof same_nodes_draw_alike(tree, original)
+  proof terms_follow_parents(tree, parent, Description<Id>())
   restore(edit tree, original)
   tree.load(parent, children)
   _ = (tree.has(parent), tree.roots(), tree.children(parent))
