@@ -169,6 +169,16 @@ test "in a tie, a mixed node goes without a mark" {
   expect tree.describe() == marked(["notes", "taxes"])
 }
 
+test "in a tie beneath an include, a mixed node goes without a mark too" {
+  var tree = folders()
+  tree.load("etc", ["a", "b", "c", "d"])
+  tree.load("a", ["a1", "a2", "a3"])
+  tree.check("etc")
+  tree.clear("a1")
+  tree.clear("a2")
+  expect tree.describe() == marked(["etc"], ["a1", "a2"])
+}
+
 test "a mark stays on its node when an only child loads" {
   var tree = folders()
   tree.check("music")

@@ -1,4 +1,5 @@
 // Compares the package with a slow model that's written from the words of SPEC.md.
+import random
 import tristate { Description, Mark, State, Tree }
 
 // A node's id is its position in these lists. Only a leaf's entry in `is_checked` counts.
@@ -48,6 +49,50 @@ fn Model.apply(edit self, description: Description<Int>) {
   @is_checked = @nodes().map(node => @is_included(node, description))
 }
 
+// The fewest marks that are needed beneath a node, if it's included and if it isn't.
+data Costs { included: Int, excluded: Int }
+
+fn Costs.given(self, is_included: Bool) -> Int {
+  if is_included { @included } else { @excluded }
+}
+
+fn Model.costs(self, node: Int) -> Costs {
+  // A leaf on the wrong side can't be put right by any number of marks beneath it.
+  impossible = @parents.size + 1
+  if @is_leaf(node) {
+    return Costs {
+      included: if @is_checked[node] { 0 } else { impossible },
+      excluded: if @is_checked[node] { impossible } else { 0 },
+    }
+  }
+
+  beneath = @children(node).map(child => @costs(child))
+  Costs {
+    included: beneath.sum(costs => min(costs.included, costs.excluded + 1)),
+    excluded: beneath.sum(costs => min(costs.excluded, costs.included + 1)),
+  }
+}
+
+// The one smallest description that README.md's rule for ties picks.
+fn Model.describe(self) -> Description<Int> {
+  var description = Description<Int>()
+  for node in @nodes() {
+    inherited = @is_included(node, description)
+    costs = @costs(node)
+    needs_mark = match @state(node) {
+      :checked => not inherited
+      :unchecked => inherited
+      :mixed => costs.given(not inherited) + 1 < costs.given(inherited)
+    }
+
+    if needs_mark {
+      description[node] = if inherited { :exclude } else { :include }
+    }
+  }
+
+  description
+}
+
 fn expect_same_states(tree: Tree<Int>, model: Model) {
   for node in model.nodes() { expect tree.state(node) == model.state(node) }
 }
@@ -63,7 +108,7 @@ fn expect_same_shape(tree: Tree<Int>, model: Model) {
 
 fn expect_described(tree: Tree<Int>, model: Model) {
   description = tree.describe()
-  expect description.keys().is_sorted()
+  expect description == model.describe() and description.keys().is_sorted()
   for leaf in model.nodes().filter(node => model.is_leaf(node)) {
     expect model.is_included(leaf, description) == model.is_checked[leaf]
   }
@@ -119,6 +164,28 @@ test "the shape, the states and the description agree with the model after every
 
     expect_same_shape(tree, model)
     expect_same_states(tree, model)
+    expect_described(tree, model)
+  }
+}
+
+// A tie beneath an include takes eight nodes and several clicks, which generated steps seldom
+// reach.
+test "ties are broken as README.md says, in forests of forty nodes" (seed: u64) {
+  var rng = random.new(seed)
+  var model = Model { parents: [none, none, none], is_checked: [false, false, false] }
+  while model.parents.size < 40 {
+    node = rng.below(model.parents.size)
+    if model.is_leaf(node) { _ = model.load(node, 1 + rng.below(7)) }
+  }
+
+  var tree = model.empty_tree()
+  for quarters_checked in 1..=3 {
+    for leaf in model.nodes().filter(node => model.is_leaf(node)) {
+      is_checked = rng.below(4) < quarters_checked
+      model.set(leaf, is_checked)
+      if is_checked { tree.check(leaf) } else { tree.clear(leaf) }
+    }
+
     expect_described(tree, model)
   }
 }
