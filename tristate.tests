@@ -1,4 +1,5 @@
 import bytes
+import json
 
 // home ┬ docs ┬ cv
 //      │      ├ notes
@@ -210,4 +211,17 @@ test "an id can be a record" {
 test "a description can be saved as bytes" {
   description = marked(["home"], ["cv"])
   expect bytes.try_decode<Description<Text>>(bytes.encode(description)) == description
+}
+
+// A round trip would still pass if a change to Mark made the bytes on users' disks unreadable.
+test "a description that was saved earlier keeps its meaning" {
+  saved: List<u8> = [0x64, 0x41, 0x61, 0xc0, 0x3e, 0x0f, 0x41, 0x62, 0xc0, 0xf2, 0x14]
+  expect bytes.try_decode<Description<Text>>(saved) == marked(["a"], ["b"])
+}
+
+test "a description whose ids aren't Text is saved in JSON as pairs" {
+  description: Description<Int> = Map.of_pairs([(-4, Mark.exclude), (3, Mark.include)])
+  saved = `[[-4,"exclude"],[3,"include"]]`
+  expect json.encode(description) == saved
+  expect json.decode<Description<Int>>(saved) == description
 }
