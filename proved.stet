@@ -63,8 +63,8 @@ fn make_every_call<Id: Key + Ordered + Copy + Owned>(roots: [Id], parent: Id, ch
   var tree = Tree<Id>.new(roots)
   original = copy tree
   tree.toggle(parent)
-  proof same_nodes_draw_alike(tree, original)
-  proof terms_follow_parents(tree, parent, Description<Id>())
+  proof same_nodes_draw_alike(tree, original)  // A lemma has to be called for each type too.
+  proof terms_follow_parents(tree, parent, Description<Id>())  // So does this one.
   restore(edit tree, original)
   tree.load(parent, children)
   _ = (tree.has(parent), tree.roots(), tree.children(parent))

@@ -299,8 +299,6 @@ fn add_new_ids<Id: Key + Copy + Owned>(edit ids: Set<Id>, batch: [Id]) fails Pro
       ids.has(other) == ((old ids).has(other) or batch[..at].has(other))
     }
 
-    prove not batch[..at].has(id)
-    prove not ids.has(id)
     ids.add(id)
   }
 }

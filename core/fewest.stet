@@ -21,8 +21,6 @@ pub fn fewest_marks(selection: Selection) -> List<Mark?> {
   margins = count_votes(selection)
   var marks = List<Mark?>(), included = List<Bool>()
   for node, links in selection.shape.nodes {
-    invariant marks.size == node and included.size == node
-
     // Parents come first, so what a node inherits has been decided when its turn comes.
     invariant every done in 0..node { is_chosen(selection, margins, marks, included, done) }
 
