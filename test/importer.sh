@@ -42,3 +42,8 @@ exclude /home/bo
 checked
 1 2 true mixed
 END
+
+# A program may ask for a proof that it ends, and that covers the package's loops too.
+mv src/main.stet program
+printf 'must terminate\n\n' | cat - program >src/main.stet
+stet release
