@@ -1,6 +1,7 @@
 #!/bin/sh
 # Releases and runs a program that adds this package, as a user would. A user's release checks the
-# package's generic code again for their ids, so it can fail when all the checks here pass.
+# package's code again, for their ids and by their rules, so it can fail when all the checks here
+# pass.
 set -eu
 
 package=$PWD
@@ -11,8 +12,8 @@ stet new . tool empty
 stet add "$package" local/tristate
 
 # The program is the README's example, followed by every call on ids of the user's own type.
-sed -n '/^```stet$/,/^```$/p' "$package/README.md" | sed '/^```/d; s/^fn main/fn readme/' >src/main.stet
-cat >>src/main.stet <<'END'
+sed -n '/^```stet$/,/^```$/p' "$package/README.md" | sed '/^```/d; s/^fn main/fn readme/' >program
+cat >>program <<'END'
 
 data Territory { country: Text, region: Int }
 Territory is Ordered
@@ -27,15 +28,14 @@ fn territories() {
   Console.print("{tree.roots().size} {tree.children(sweden).size} {tree.has(north)} {tree.state(sweden)}")
 }
 
-fn main() {
-  readme() catch _ { panic("the README's example failed") }
-  territories() catch _ { panic("a call on territories failed") }
+fn main() -> u8 {
+  readme() catch _ { return 1 }
+  territories() catch _ { return 2 }
+  0
 }
 END
 
-stet release
-out/main >printed
-diff - printed <<'END'
+cat >expected <<'END'
 mixed
 include /home
 exclude /home/bo
@@ -43,7 +43,15 @@ checked
 1 2 true mixed
 END
 
-# A program may ask for a proof that it ends, and that covers the package's loops too.
-mv src/main.stet program
-printf 'must terminate\n\n' | cat - program >src/main.stet
-stet release
+# Releases and runs the program with these lines at its top.
+try_under() {
+  printf '%s\n' "$@" | cat - program >src/main.stet
+  stet release
+  out/main >printed
+  diff expected printed
+}
+
+try_under
+
+# These cover the package's code too, so the user's release has to prove its claims again.
+try_under 'must not panic' 'must terminate'
