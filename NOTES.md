@@ -14,6 +14,7 @@
 7. Describing takes time roughly linear in the loaded tree, however deep or wide that is.
 8. A click doesn't slow down with the parts of the tree that it leaves alone, whether they're above it, beside it or deep beneath it.
 9. The tree that I draw from `roots` and `children` is the one that I loaded, whole and in order.
+10. Adding the package doesn't stop my program from being released, even if it says `must not panic` or `must terminate`.
 
 ## Other rules
 - Loading an empty list of children leaves the node a leaf, and it can be loaded again.

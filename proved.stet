@@ -1,8 +1,7 @@
 // This file is only here for its proofs. The package's users can't import it.
 
-// This covers tristate.stet too, which can't say so itself. A user's release would then try to
-// prove the guards in its generic code without the claims that they rest on, and fail
-// (test/importer.sh).
+// This covers tristate.stet too. If the line were there, every user's release would have to prove
+// the package's claims again for their ids, whether or not they'd asked for that.
 must only panic explicitly
 
 import ./tristate { Description, Tree }

@@ -156,7 +156,7 @@ fn fill_down(
   top: Size,
   state: State,
 ) {
-  proved require top < shape.size() and state != :mixed and states[top] != state
+  proved require top < shape.nodes.size and state != :mixed and states[top] != state
   proved require tallies_are_right(shape, states, tallies)
   proved require reaches_down(shape, states)
 
@@ -228,7 +228,7 @@ fn update_ancestors(
   node: Size,
   was: State,
 ) {
-  proved require node < shape.size() and states_follow_tallies(shape, states, tallies)
+  proved require node < shape.nodes.size and states_follow_tallies(shape, states, tallies)
   proved require tallies_are_right(shape, states.with_item_at(node, was), tallies)
 
   claim tallies_are_right(shape, states, tallies) and states_follow_tallies(shape, states, tallies)

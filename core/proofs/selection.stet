@@ -1,4 +1,8 @@
 // Why a Selection's tallies and states stay right. Nothing here is compiled.
+//
+// A `proved require`, and the definitions that it uses, mustn't call ordinary code, even
+// `shape.size()`. A user's release doesn't take such code to return, and then can't use the
+// package's claims for its `must not panic` or `must terminate` (test/importer.sh).
 part of selection
 
 spec fn is_tally_of(states: [State], tally: Tally) -> Bool {
@@ -8,30 +12,40 @@ spec fn is_tally_of(states: [State], tally: Tally) -> Bool {
 }
 
 spec fn is_tally_of_children(shape: Shape, states: [State], node: Int, tally: Tally) -> Bool {
-  0 <= node < shape.size()
-    and states.size == shape.size()
+  0 <= node < shape.nodes.size
+    and states.size == shape.nodes.size
     and is_tally_of(states[shape.nodes[node].start..shape.nodes[node].end], tally)
 }
 
 spec fn tallies_are_right(shape: Shape, states: [State], tallies: [Tally]) -> Bool {
-  states.size == shape.size()
-    and tallies.size == shape.size()
-    and every node in 0..shape.size() { is_tally_of_children(shape, states, node, tallies[node]) }
+  states.size == shape.nodes.size
+    and tallies.size == shape.nodes.size
+    and every node in 0..shape.nodes.size {
+      is_tally_of_children(shape, states, node, tallies[node])
+    }
+}
+
+// A parent is checked if it has no child that isn't, and likewise unchecked.
+spec fn follows_tally(state: State, tally: Tally) -> Bool {
+  (state == :checked) == (tally.unchecked == 0 and tally.mixed == 0)
+    and (state == :unchecked) == (tally.checked == 0 and tally.mixed == 0)
 }
 
 spec fn states_follow_tallies(shape: Shape, states: [State], tallies: [Tally]) -> Bool {
-  states.size == shape.size() and tallies.size == shape.size() and every node in 0..shape.size() {
-    if shape.is_leaf(node) {
-      states[node] != :mixed
-    } else {
-      states[node] == tallies[node].parent_state()
+  states.size == shape.nodes.size
+    and tallies.size == shape.nodes.size
+    and every node in 0..shape.nodes.size {
+      if shape.nodes[node].start == shape.nodes[node].end {
+        states[node] != :mixed
+      } else {
+        follows_tally(states[node], tallies[node])
+      }
     }
-  }
 }
 
 spec fn children_show(shape: Shape, states: [State], node: Int, state: State) -> Bool {
-  0 <= node < shape.size()
-    and states.size == shape.size()
+  0 <= node < shape.nodes.size
+    and states.size == shape.nodes.size
     and every child in shape.nodes[node].start..shape.nodes[node].end { states[child] == state }
 }
 
@@ -45,7 +59,7 @@ spec fn is_full(shape: Shape, node: Int, tally: Tally, state: State) -> Bool {
 
 // The children of a node that isn't mixed show what it does.
 spec fn reaches_down(shape: Shape, states: [State]) -> Bool {
-  states.size == shape.size() and every node in 0..shape.size() {
+  states.size == shape.nodes.size and every node in 0..shape.nodes.size {
     states[node] == :mixed or children_show(shape, states, node, states[node])
   }
 }
