@@ -2,7 +2,7 @@
 
 // This covers tristate.stet too. If the line were there, every user's release would have to prove
 // the package's claims again for their ids, whether or not they'd asked for that.
-must only panic explicitly
+must not panic
 
 import ./tristate { Description, Tree }
 
