@@ -19,7 +19,7 @@ fn Model.is_at_or_beneath(self, node: Int, top: Int) -> Bool {
 }
 
 fn Model.leaves(self, top: Int) -> List<Int> {
-  @nodes().filter(node => @is_leaf(node) and @is_at_or_beneath(node, top))
+  @nodes().filter(node => @is_at_or_beneath(node, top) and @is_leaf(node))
 }
 
 fn Model.state(self, node: Int) -> State {
