@@ -168,16 +168,22 @@ test "the shape, the states and the description agree with the model after every
   }
 }
 
-// A tie beneath an include takes eight nodes and several clicks, which generated steps seldom
-// reach.
-test "ties are broken as README.md says, in forests of forty nodes" (seed: u64) {
-  var rng = random.new(seed)
+// Returns a forest of about forty nodes, with nothing checked.
+fn random_forest(edit rng: random.Rng) -> Model {
   var model = Model { parents: [none, none, none], is_checked: [false, false, false] }
   while model.parents.size < 40 {
     node = rng.below(model.parents.size)
     if model.is_leaf(node) { _ = model.load(node, 1 + rng.below(7)) }
   }
 
+  model
+}
+
+// A tie beneath an include takes eight nodes and several clicks, which generated steps seldom
+// reach.
+test "ties are broken as README.md says, in forests of forty nodes" (seed: u64) {
+  var rng = random.new(seed)
+  var model = random_forest(edit rng)
   var tree = model.empty_tree()
   for quarters_checked in 1..=3 {
     for leaf in model.nodes().filter(node => model.is_leaf(node)) {
@@ -188,6 +194,36 @@ test "ties are broken as README.md says, in forests of forty nodes" (seed: u64) 
 
     expect_described(tree, model)
   }
+}
+
+test "a description restores a new tree that's only loaded down to its marks" (seed: u64) {
+  var rng = random.new(seed)
+  var model = random_forest(edit rng)
+  var original = model.empty_tree()
+  for _ in 0..8 {
+    node = rng.below(model.parents.size)
+    original.toggle(node)
+    model.set(node, model.state(node) != :checked)
+  }
+
+  description = original.describe()
+  var tree = Tree<Int>.new(model.children(none))
+  for node in model.nodes() {
+    if description.any((marked, _) => marked != node and model.is_at_or_beneath(marked, node)) {
+      tree.load(node, model.children(node))
+    }
+  }
+
+  tree.apply(description)
+  expect tree.describe() == description
+
+  // Each node is right before its children arrive, and so are they when they do.
+  for node in model.nodes() {
+    expect tree.state(node) == model.state(node)
+    if tree.children(node).is_empty() { tree.load(node, model.children(node)) }
+  }
+
+  expect_same_states(tree, model)
 }
 
 // Returns every forest of this size in which parents come before their children.
