@@ -2,7 +2,8 @@
 
 ## Open questions
 - **Can one node's children arrive in several batches?** SPEC.md says that a node with unloaded children counts as a leaf, and gives no state for a child to inherit from a mixed parent. So a node's children arrive together, and a second load of a node that has children is refused.
-- **What should a mark on a node that isn't loaded yet do?** SPEC.md only speaks of applying a description to the same tree. Without that node's ancestors, nothing says which boxes should show mixed. So the whole description is refused, and the caller loads the marked nodes first.
+- **What should a mark on a node that isn't loaded yet do?** SPEC.md only speaks of applying a description to the same tree. Without that node's ancestors, nothing says which boxes should show mixed. So the whole description is refused, and the caller loads the marked nodes first. So one marked file that has since been deleted stops a restore, until the caller drops its mark.
+- **Should a node that appears after the export follow the user's clicks?** SPEC.md asks for the fewest marks, so they go by what's checked, and not by what was clicked. A backup of a folder that was checked, and then had most of its files cleared, silently leaves out new files there. One whose files were mostly checked by hand takes them in. Following the clicks would need more marks than the fewest.
 
 ## Rules that must always hold
 1. A box never lies about what's beneath it. It's checked exactly when all its leaves are, and mixed exactly when only some are.

@@ -196,6 +196,21 @@ test "subtrees count alike, however many leaves they have" {
   expect tree.describe() == marked(["etc"], ["a"])
 }
 
+test "a file that appears later follows the marks, and not the clicks" {
+  var earlier = Tree<Text>.new(["docs"]), later = Tree<Text>.new(["docs"])
+  earlier.load("docs", ["a", "b", "c", "d", "e"])
+  later.load("docs", ["a", "b", "c", "d", "e", "new"])
+
+  for id in ["a", "b", "c", "d"] { earlier.check(id) }
+  later.apply(earlier.describe())
+  expect later.ids_in(:checked) == ["a", "b", "c", "d", "new"]
+
+  earlier.check("docs")
+  for id in ["a", "b", "c"] { earlier.clear(id) }
+  later.apply(earlier.describe())
+  expect later.ids_in(:checked) == ["d", "e"]
+}
+
 type Territory { country: Text, region: Int }
 Territory is Ordered
 
