@@ -71,7 +71,7 @@ proof fn votes_for_its_state(selection: Selection, margins: [Int], node: Int) {
   links = selection.shape.nodes[node]
   state = selection.states[node]
   if links.start < links.end and state != :mixed {
-    selection.shows_its_children(node, state)
+    selection.shows_its_children(node, state)  // They all share its state, so they vote alike.
     unanimous = if state == :checked { 1 } else { -1 }
     prove every child in links.start..links.end { vote(margins[child]) == unanimous } by {
       votes_for_its_state(selection, margins, child)

@@ -131,10 +131,6 @@ pub proof fn Selection.shows_its_children(self, node: Int, state: State) {
 
   claim (@states[node] == state)
     == every child in links.start..links.end { @states[child] == state }
-
-  if children_show(@shape, @states, node, state) {
-    full_tally(@shape, @states, node, @tallies[node], state)
-  }
 }
 
 proof fn has_other_leaf(selection: Selection, node: Int, state: State) {
