@@ -211,7 +211,7 @@ pub fn Tree.roots(self) -> List<Id> {
   claim result == @root_list() and result.all_distinct(id => id)
   claim every id: Id { result.has(id) == (@has(id) and @parent_of(id) is none) }
 
-  @ids_between(0, @root_count)
+  List.filled_by(@root_count, node => @ids.key_at(node))
 }
 
 // Returns a node's children in the order that they were given, which is empty until they load.
@@ -227,19 +227,10 @@ pub fn Tree.children(self, id: Id) -> List<Id> fails Problem<Id> {
 
   claim if succeeds { result.is_empty() == @is_leaf(id) }
 
-  links = @selection.shape.nodes[@node_of(id)]
-  @ids_between(links.start, links.end)
+  @selection.shape.nodes[@node_of(id)].children.map(child => @ids.key_at(child))
 }
 
 fn Tree.node_of(self, id: Id) -> Size fails Problem<Id> { @ids.position(id) else fail :unknown(id) }
-
-fn Tree.ids_between(self, start: Size, end: Size) -> List<Id> {
-  require start <= end <= @ids.size
-
-  claim result == @ids.keys()[start..end]
-
-  List.filled_by(end - start, offset => @ids.key_at(start + offset))
-}
 
 // This is `Map.of_pairs`, whose own claims don't say that it keeps the order.
 fn map_in_order<Id: Key + Ordered + Copy + Owned>(take pairs: List<(Id, Mark)>) -> Description<Id> {
@@ -318,8 +309,7 @@ pub spec fn Tree.root_list(self) -> [Id] { @ids.keys()[..@root_count] }
 // A node's children in order, which is empty if it isn't in the tree.
 pub spec fn Tree.child_list(self, id: Id) -> [Id] {
   node = @ids.position(id) else return []
-  links = @selection.shape.nodes[node]
-  @ids.keys()[links.start..links.end]
+  @selection.shape.nodes[node].children.map(child => @ids.key_at(child))
 }
 
 pub spec fn Tree.is_leaf(self, id: Id) -> Bool {

@@ -61,11 +61,10 @@ fn count_votes(selection: Selection) -> List<Int> {
     // Children come first here, so their votes are final when their parent counts them.
     invariant every done in node..margins.size { has_margin(selection, margins, done) }
 
-    links = selection.shape.nodes[node]
     margins[node] = if selection.shape.is_leaf(node) {
       if selection.states[node] == :checked { 1 } else { -1 }
     } else {
-      margins[links.start..links.end].sum(margin => margin.sign())
+      selection.shape.nodes[node].children.sum(child => margins[child].sign())
     }
   }
 

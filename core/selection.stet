@@ -18,11 +18,15 @@ data Tally { unchecked: Int = 0, mixed: Int = 0, checked: Int = 0 }
 
 fn Tally.of(state: State, count: Size) -> Tally { Tally {}.plus(state, count) }
 
-fn Tally.count(states: [State]) -> Tally {
+fn Tally.count(states: [State], nodes: [Size]) -> Tally {
+  proved require every node in nodes { node < states.size }
+
+  claim is_tally_of(states, nodes, result)
+
   Tally {
-    unchecked: states.count(state => state == :unchecked),
-    mixed: states.count(state => state == :mixed),
-    checked: states.count(state => state == :checked),
+    unchecked: nodes.count(node => states[node] == :unchecked),
+    mixed: nodes.count(node => states[node] == :mixed),
+    checked: nodes.count(node => states[node] == :checked),
   }
 }
 
@@ -122,8 +126,7 @@ pub fn Selection.set_leaves(edit self, is_checked: [Bool]) {
       }
     }
 
-    links = @shape.nodes[node]
-    tally = Tally.count(@states[links.start..links.end])
+    tally = Tally.count(@states, @shape.nodes[node].children)
     @tallies[node] = tally
     @states[node] = if @shape.is_leaf(node) {
       State.of(is_checked[node])
@@ -191,14 +194,14 @@ fn fill_down(
 
     decreases pending.size + states.count(each => each != state)
 
-    links = shape.nodes[node]
-    tallies[node] = Tally.of(state, links.end - links.start)
+    children = shape.nodes[node].children
+    tallies[node] = Tally.of(state, children.size)
     spec states_before = states
     spec pending_before = pending
-    for child in links.start..links.end {
+    for at, child in children {
       invariant states.size == shape.size()
       invariant every other in 0..shape.size() {
-        states[other] == if links.start <= other < child { state } else { states_before[other] }
+        states[other] == if children[..at].has(other) { state } else { states_before[other] }
       }
 
       invariant every other in 0..shape.size() {

@@ -5,24 +5,17 @@
 
 must only panic explicitly
 
-// Siblings arrive together, so a node's children are the numbers in `start..end`.
-pub data Links { parent: Size?, start: Size = 0, end: Size = 0 }
+pub data Links { parent: Size?, children: List<Size> = [] }
 
 pub type Shape { pub readonly nodes: List<Links> }
-  claim every node, links in @nodes {
-    links.start <= links.end <= @nodes.size and (links.start == links.end or node < links.start)
-  }
   // The links up agree with the links down.
   claim every child, links in @nodes {
-    if links.parent is some(parent) {
-      parent < child and @nodes[parent].start <= child < @nodes[parent].end
-    }
+    if links.parent is some(parent) { parent < child and @nodes[parent].children.has(child) }
   }
   claim every parent, links in @nodes {
-    every child in links.start..links.end {
-      @nodes.get(child) is some(its) and its.parent == parent
-    }
+    every child in links.children { child < @nodes.size and @nodes[child].parent == parent }
   }
+  claim every links in @nodes { links.children.all_distinct(child => child) }
 
 pub fn Shape.new(root_count: Size) -> Shape {
   claim result.size() == root_count
@@ -36,7 +29,7 @@ pub fn Shape.size(self) -> Size { @nodes.size }
 pub fn Shape.is_leaf(self, node: Size) -> Bool {
   require node < @nodes.size
 
-  @nodes[node].start == @nodes[node].end
+  @nodes[node].children.is_empty()
 }
 
 // Gives a leaf its children, which take the next `count` numbers.
@@ -45,9 +38,9 @@ pub fn Shape.add_children(edit self, parent: Size, count: Size) {
 
   claim @extends(old self, parent, count)
 
-  @nodes[parent].start = @nodes.size
+  first = @nodes.size
   @nodes.grow_by(count, Links { parent })
-  @nodes[parent].end = @nodes.size
+  @nodes[parent].children = List.filled_by(count, offset => first + offset)
 }
 
 // Whether a node is `top` itself, or is anywhere beneath it.
@@ -66,8 +59,8 @@ pub spec fn Shape.extends(self, earlier: Shape, parent: Int, count: Int) -> Bool
     and @nodes.size == first + count
     and count >= 0
     and @nodes[parent].parent == earlier.nodes[parent].parent
-    and @nodes[parent].start == first
-    and @nodes[parent].end == first + count
+    and @nodes[parent].children.size == count
+    and (every offset, child in @nodes[parent].children { child == first + offset })
     and (every node in 0..first { node == parent or @nodes[node] == earlier.nodes[node] })
     and every child in first..first + count { @nodes[child].parent == parent and @is_leaf(child) }
 }

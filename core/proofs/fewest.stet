@@ -10,15 +10,23 @@ spec fn has_margin(selection: Selection, margins: [Int], node: Int) -> Bool {
   links = selection.shape.nodes.get(node) else return false
   margins.size == selection.shape.size()
     and margins[node]
-      == if links.start == links.end {
+      == if links.children.size == 0 {
         if selection.states[node] == :checked { 1 } else { -1 }
       } else {
-        margins[links.start..links.end].sum(margin => vote(margin))
+        total_vote(margins, links.children)
       }
 }
 
 spec fn vote(margin: Int) -> Int {
   if margin > 0 { 1 } else if margin < 0 { -1 } else { 0 }
+}
+
+spec fn total_vote(margins: [Int], nodes: [Size]) -> Int {
+  nodes.sum(node => vote(margins.get(node) else 0))
+}
+
+spec fn total_of(amounts: [Int], nodes: [Size]) -> Int {
+  nodes.sum(node => amounts.get(node) else 0)
 }
 
 spec fn are_margins(selection: Selection, margins: [Int]) -> Bool {
@@ -70,10 +78,10 @@ proof fn votes_for_its_state(selection: Selection, margins: [Int], node: Int) {
 
   links = selection.shape.nodes[node]
   state = selection.states[node]
-  if links.start < links.end and state != :mixed {
+  if links.children.size > 0 and state != :mixed {
     selection.shows_its_children(node, state)  // They all share its state, so they vote alike.
     unanimous = if state == :checked { 1 } else { -1 }
-    prove every child in links.start..links.end { vote(margins[child]) == unanimous } by {
+    prove every child in links.children { vote(margins[child]) == unanimous } by {
       votes_for_its_state(selection, margins, child)
     }
   }
@@ -96,10 +104,13 @@ spec fn handicaps(shape: Shape, margins: [Int], included: [Bool], rival: [Mark?]
   range_list(0, shape.size()).map(node => handicap(shape, margins, included, rival, node))
 }
 
-proof fn sum_of_votes(margins: [Int], amounts: [Int], factor: Int) {
+proof fn sum_of_votes(margins: [Int], amounts: [Int], nodes: [Size], factor: Int) {
   require -1 <= factor <= 1, amounts.size == margins.size
-  require every at in 0..margins.size { amounts[at] == factor * vote(margins[at]) }
-  claim amounts.sum() == factor * margins.sum(margin => vote(margin))
+  require every node in nodes {
+    node < margins.size and amounts[node] == factor * vote(margins[node])
+  }
+
+  claim total_of(amounts, nodes) == factor * total_vote(margins, nodes)
 }
 
 proof fn rival_pays_at_each_node(
@@ -118,13 +129,13 @@ proof fn rival_pays_at_each_node(
 
   claim Int(rival[node] is not none)
       - Int(marks[node] is not none)
-      + amounts[links.start..links.end].sum()
+      + total_of(amounts, links.children)
     >= amounts[node]
 
   votes_for_its_state(selection, margins, node)
-  if links.start < links.end {
+  if links.children.size > 0 {
     factor = Int(included[node]) - Int(is_included(selection.shape, rival, node))
-    sum_of_votes(margins[links.start..links.end], amounts[links.start..links.end], factor)
+    sum_of_votes(margins, amounts, links.children, factor)
   }
 }
 
@@ -154,8 +165,7 @@ proof fn one_more_parent(shape: Shape, amounts: [Int], parent: Int, limit: Int) 
   spec links = shape.nodes[parent]
 
   claim total_under(shape, amounts, parent + 1, limit)
-    == total_under(shape, amounts, parent, limit)
-      + amounts[min(links.start, limit)..min(links.end, limit)].sum()
+    == total_under(shape, amounts, parent, limit) + total_of(amounts[..limit], links.children)
 
   if limit > 0 { one_more_parent(shape, amounts, parent, limit - 1) }
 }
@@ -177,9 +187,7 @@ proof fn add_up_nodes(shape: Shape, amounts: [Int], marks: [Mark?], rival: [Mark
     0 <= count <= shape.size()
   require total_under(shape, amounts, 0, shape.size()) == 0
   require every node, links in shape.nodes {
-    Int(rival[node] is not none)
-        - Int(marks[node] is not none)
-        + amounts[links.start..links.end].sum()
+    Int(rival[node] is not none) - Int(marks[node] is not none) + total_of(amounts, links.children)
       >= amounts[node]
   }
 
@@ -208,9 +216,7 @@ proof fn no_rival_is_smaller(
   shape = selection.shape
   amounts = handicaps(shape, margins, included, rival)
   prove every node, links in shape.nodes {
-    Int(rival[node] is not none)
-        - Int(marks[node] is not none)
-        + amounts[links.start..links.end].sum()
+    Int(rival[node] is not none) - Int(marks[node] is not none) + total_of(amounts, links.children)
       >= amounts[node]
   } by {
     rival_pays_at_each_node(selection, margins, marks, included, rival, node)

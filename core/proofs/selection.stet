@@ -5,16 +5,20 @@
 // package's claims for its `must not panic` or `must terminate` (test/importer.sh).
 part of selection
 
-spec fn is_tally_of(states: [State], tally: Tally) -> Bool {
-  tally.unchecked == states.count(state => state == :unchecked)
-    and tally.mixed == states.count(state => state == :mixed)
-    and tally.checked == states.count(state => state == :checked)
+spec fn count_showing(states: [State], nodes: [Size], state: State) -> Int {
+  nodes.count(node => states.get(node) == state)
+}
+
+spec fn is_tally_of(states: [State], nodes: [Size], tally: Tally) -> Bool {
+  tally.unchecked == count_showing(states, nodes, :unchecked)
+    and tally.mixed == count_showing(states, nodes, :mixed)
+    and tally.checked == count_showing(states, nodes, :checked)
 }
 
 spec fn is_tally_of_children(shape: Shape, states: [State], node: Int, tally: Tally) -> Bool {
   0 <= node < shape.nodes.size
     and states.size == shape.nodes.size
-    and is_tally_of(states[shape.nodes[node].start..shape.nodes[node].end], tally)
+    and is_tally_of(states, shape.nodes[node].children, tally)
 }
 
 spec fn tallies_are_right(shape: Shape, states: [State], tallies: [Tally]) -> Bool {
@@ -35,7 +39,7 @@ spec fn states_follow_tallies(shape: Shape, states: [State], tallies: [Tally]) -
   states.size == shape.nodes.size
     and tallies.size == shape.nodes.size
     and every node in 0..shape.nodes.size {
-      if shape.nodes[node].start == shape.nodes[node].end {
+      if shape.nodes[node].children.size == 0 {
         states[node] != :mixed
       } else {
         follows_tally(states[node], tallies[node])
@@ -46,15 +50,15 @@ spec fn states_follow_tallies(shape: Shape, states: [State], tallies: [Tally]) -
 spec fn children_show(shape: Shape, states: [State], node: Int, state: State) -> Bool {
   0 <= node < shape.nodes.size
     and states.size == shape.nodes.size
-    and every child in shape.nodes[node].start..shape.nodes[node].end { states[child] == state }
+    and every child in shape.nodes[node].children { states[child] == state }
 }
 
 // Whether a tally counts all of a node's children as being in one state.
 spec fn is_full(shape: Shape, node: Int, tally: Tally, state: State) -> Bool {
   links = shape.nodes.get(node) else return false
-  tally.unchecked == (if state == :unchecked { links.end - links.start } else { 0 })
-    and tally.mixed == (if state == :mixed { links.end - links.start } else { 0 })
-    and tally.checked == (if state == :checked { links.end - links.start } else { 0 })
+  tally.unchecked == (if state == :unchecked { links.children.size } else { 0 })
+    and tally.mixed == (if state == :mixed { links.children.size } else { 0 })
+    and tally.checked == (if state == :checked { links.children.size } else { 0 })
 }
 
 // The children of a node that isn't mixed show what it does.
@@ -129,8 +133,7 @@ pub proof fn Selection.shows_its_children(self, node: Int, state: State) {
 
   spec links = @shape.nodes[node]
 
-  claim (@states[node] == state)
-    == every child in links.start..links.end { @states[child] == state }
+  claim (@states[node] == state) == every child in links.children { @states[child] == state }
 }
 
 proof fn has_other_leaf(selection: Selection, node: Int, state: State) {
@@ -144,9 +147,8 @@ proof fn has_other_leaf(selection: Selection, node: Int, state: State) {
   }
 
   if not shape.is_leaf(node) {
-    links = shape.nodes[node]
-    if selection.states[links.start..links.end].find_where(each => each != state) is some(offset) {
-      child = links.start + offset
+    children = shape.nodes[node].children
+    if children.first_where(each => selection.states[each] != state) is some(child) {
       has_other_leaf(selection, child, state)
       prove every leaf in 0..shape.size() {
         if shape.is_within(leaf, child) { shape.is_within(leaf, node) }
