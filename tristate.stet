@@ -8,6 +8,7 @@ part core/proofs/tristate
 
 import ./core/fewest { describes, fewest_marks, mark_count }
 import ./core/marks { included_nodes }
+import ./core/numbering { Numbering }
 import ./core/selection { Selection }
 
 // What a node's box shows: `:checked` if all its leaves are checked, `:unchecked` if none is, and
@@ -35,15 +36,16 @@ Problem<Id: Shown> is Shown {
 
 // An id names one node in the whole tree, so use a file's path and not just its name.
 pub type Tree<Id: Key + Ordered + Copy + Owned> {
-  // Nothing is removed, so an id's position here is its node's number.
-  ids: Set<Id>,
-  root_count: Size,
+  ids: Numbering<Id>,
+  root_nodes: List<Size>,
   selection: Selection,
 }
-  claim @root_count <= @ids.size and @ids.size == @selection.shape.size()
-  // The roots come first.
+  claim @ids.size() == @selection.shape.nodes.size
+  claim every node in 0..@ids.size() { @ids.is_in_use(node) }
+  claim @root_nodes.all_distinct(node => node)
+  claim every node in @root_nodes { @ids.is_in_use(node) }
   claim every node, links in @selection.shape.nodes {
-    (links.parent is none) == (node < @root_count)
+    @root_nodes.has(node) == (@ids.is_in_use(node) and links.parent is none)
   }
 
 // Makes a tree that has only its top level, which may be any number of nodes. None is checked.
@@ -58,9 +60,14 @@ pub fn Tree.new(roots: [Id]) -> Tree<Id> fails Problem<Id> {
     }
   }
 
-  var ids = Set<Id>()
-  add_new_ids(edit ids, roots)
-  Tree { ids, root_count: roots.size, selection: Selection.new(roots.size) }
+  var ids = Numbering<Id>.new()
+  ensure_new(ids, roots)
+  ids.add(roots)
+  Tree {
+    ids,
+    root_nodes: List.filled_by(roots.size, node => node),
+    selection: Selection.new(roots.size),
+  }
 }
 
 // Hands over all of a node's children, which inherit its state. With no children, it stays a leaf
@@ -97,7 +104,8 @@ pub fn Tree.load(edit self, parent: Id, children: [Id]) fails Problem<Id> {
 
   node = @node_of(parent)
   if not @selection.shape.is_leaf(node) { fail :already_loaded(parent) }
-  add_new_ids(edit @ids, children)
+  ensure_new(@ids, children)
+  @ids.add(children)
   @selection.add_children(node, children.size)
 }
 
@@ -154,13 +162,13 @@ pub fn Tree.describe(self) -> Description<Id> {
     invariant pairs.size == mark_count(node_marks[..node])
     invariant are_pairs_of(@ids, node_marks, pairs, node)
     invariant pairs.all_distinct(pair => pair.0)
-    invariant every pair in pairs { @ids.position(pair.0) is some(done) and done < node }
+    invariant every pair in pairs { @ids.number_of(pair.0) is some(done) and done < node }
 
-    if node_mark is some(mark) { pairs.push((@ids.key_at(node), mark)) }
+    if node_mark is some(mark) { pairs.push((@ids.id_of(node), mark)) }
   }
 
   pairs.sort_with((a, b) => a.0 < b.0)
-  prove are_pairs_of(@ids, node_marks, pairs, @ids.size)
+  prove are_pairs_of(@ids, node_marks, pairs, @ids.size())
   description = map_in_order(pairs)
 
   prove @marks_by_node(description) == node_marks
@@ -182,13 +190,17 @@ pub fn Tree.apply(edit self, description: Description<Id>) fails Problem<Id> {
   claim if fails { fails :unknown(id) and description.has(id) and not @has(id) }
   claim if succeeds { @has_same_nodes(old self) and @is_described_by(description) }
 
-  var node_marks = List<Mark?>.filled(@ids.size, none)
+  var node_marks = List<Mark?>.filled(@ids.size(), none)
   for id, mark in description {
-    invariant node_marks.size == @ids.size
+    invariant node_marks.size == @ids.size()
     invariant every done, _ in description { _rest.has(done) or @has(done) }
-    invariant every node in 0..@ids.size {
+    invariant every node in 0..@ids.size() {
       node_marks[node]
-        == if _rest.has(@ids.key_at(node)) { none } else { description.get(@ids.key_at(node)) }
+        == if @ids.id_at(node) is some(done) and not _rest.has(done) {
+          description.get(done)
+        } else {
+          none
+        }
     }
 
     node_marks[@node_of(id)] = mark
@@ -211,7 +223,7 @@ pub fn Tree.roots(self) -> List<Id> {
   claim result == @root_list() and result.all_distinct(id => id)
   claim every id: Id { result.has(id) == (@has(id) and @parent_of(id) is none) }
 
-  List.filled_by(@root_count, node => @ids.key_at(node))
+  @ids.ids_of(@root_nodes)
 }
 
 // Returns a node's children in the order that they were given, which is empty until they load.
@@ -227,10 +239,12 @@ pub fn Tree.children(self, id: Id) -> List<Id> fails Problem<Id> {
 
   claim if succeeds { result.is_empty() == @is_leaf(id) }
 
-  @selection.shape.nodes[@node_of(id)].children.map(child => @ids.key_at(child))
+  @ids.ids_of(@selection.shape.nodes[@node_of(id)].children)
 }
 
-fn Tree.node_of(self, id: Id) -> Size fails Problem<Id> { @ids.position(id) else fail :unknown(id) }
+fn Tree.node_of(self, id: Id) -> Size fails Problem<Id> {
+  @ids.number_of(id) else fail :unknown(id)
+}
 
 // This is `Map.of_pairs`, whose own claims don't say that it keeps the order.
 fn map_in_order<Id: Key + Ordered + Copy + Owned>(take pairs: List<(Id, Mark)>) -> Description<Id> {
@@ -253,21 +267,11 @@ fn map_in_order<Id: Key + Ordered + Copy + Owned>(take pairs: List<(Id, Mark)>) 
   description
 }
 
-// Adds all of a batch, or none of it if an id is already there or is repeated.
-fn add_new_ids<Id: Key + Copy + Owned>(edit ids: Set<Id>, batch: [Id]) fails Problem<Id> {
-  claim succeeds == (batch.all_distinct(id => id) and every id in batch { not (old ids).has(id) })
-  claim if fails { identical(ids, old ids) }
+// Refuses a batch if one of its ids is already there or is repeated.
+fn ensure_new<Id: Key + Copy + Owned>(ids: Numbering<Id>, batch: [Id]) fails Problem<Id> {
+  claim succeeds == (batch.all_distinct(id => id) and every id in batch { not ids.has(id) })
   claim if fails {
     fails :duplicate(id) and batch.count_of(id) + Int(ids.has(id)) > 1
-  }
-
-  claim if succeeds { ids.size == old ids.size + batch.size }
-  claim if succeeds {
-    every at in 0..old ids.size { ids.key_at(at) == (old ids).key_at(at) }
-  }
-
-  claim if succeeds {
-    every at, id in batch { ids.key_at(old ids.size + at) == id }
   }
 
   var seen = Set<Id>()
@@ -282,44 +286,34 @@ fn add_new_ids<Id: Key + Copy + Owned>(edit ids: Set<Id>, batch: [Id]) fails Pro
     prove batch.count_of(id) == batch[..at].count_of(id) + 1 + batch[at + 1..].count_of(id)
     if ids.has(id) or not seen.add(id) { fail :duplicate(id) }
   }
-
-  prove batch.all_distinct(id => id) and every id in batch { not ids.has(id) }
-  for at, id in batch {
-    invariant ids.size == old ids.size + at
-    invariant every other: Id {
-      ids.has(other) == ((old ids).has(other) or batch[..at].has(other))
-    }
-
-    ids.add(id)
-  }
 }
 
 // The claims above are written in terms of these definitions, which are never compiled.
 
 // What a node shows, or none if it isn't in the tree.
-pub spec fn Tree.shown(self, id: Id) -> State? { @selection.states.get(try @ids.position(id)) }
+pub spec fn Tree.shown(self, id: Id) -> State? { @selection.states.get(try @ids.number_of(id)) }
 
 pub spec fn Tree.parent_of(self, id: Id) -> Id? {
-  parent = try @selection.shape.nodes[try @ids.position(id)].parent
-  @ids.key_at(parent)
+  parent = try @selection.shape.nodes[try @ids.number_of(id)].parent
+  @ids.id_at(parent)
 }
 
-pub spec fn Tree.root_list(self) -> [Id] { @ids.keys()[..@root_count] }
+pub spec fn Tree.root_list(self) -> [Id] { @ids.ids_at(@root_nodes) }
 
 // A node's children in order, which is empty if it isn't in the tree.
 pub spec fn Tree.child_list(self, id: Id) -> [Id] {
-  node = @ids.position(id) else return []
-  @selection.shape.nodes[node].children.map(child => @ids.key_at(child))
+  node = @ids.number_of(id) else return []
+  @ids.ids_at(@selection.shape.nodes[node].children)
 }
 
 pub spec fn Tree.is_leaf(self, id: Id) -> Bool {
-  @ids.position(id) is some(node) and @selection.shape.is_leaf(node)
+  @ids.number_of(id) is some(node) and @selection.shape.is_leaf(node)
 }
 
 // Whether a node is `top` itself, or is anywhere beneath it.
 pub spec fn Tree.is_within(self, id: Id, top: Id) -> Bool {
-  @ids.position(id) is some(node)
-    and @ids.position(top) is some(top_node)
+  @ids.number_of(id) is some(node)
+    and @ids.number_of(top) is some(top_node)
     and @selection.shape.is_within(node, top_node)
 }
 
@@ -332,7 +326,7 @@ pub spec fn Tree.all_leaves_show(self, top: Id, state: State) -> Bool {
 // Whether two trees differ only in what's selected.
 pub spec fn Tree.has_same_nodes(self, other: Tree<Id>) -> Bool {
   identical(@ids, other.ids)
-    and @root_count == other.root_count
+    and @root_nodes == other.root_nodes
     and @selection.shape == other.selection.shape
 }
 
@@ -349,7 +343,7 @@ pub spec fn Tree.is_filled(self, before: Tree<Id>, top: Id, state: State) -> Boo
 
 // Whether the nearest mark at or above a node is an include.
 pub spec fn Tree.is_included_by(self, id: Id, description: Description<Id>) -> Bool {
-  @ids.position(id) is some(node)
+  @ids.number_of(id) is some(node)
     and marks.is_included(@selection.shape, @marks_by_node(description), node)
 }
 
@@ -361,8 +355,12 @@ pub spec fn Tree.is_described_by(self, description: Description<Id>) -> Bool {
 }
 
 spec fn Tree.marks_by_node(self, description: Description<Id>) -> [Mark?] {
-  claim result.size == @ids.size
-  claim every node in 0..@ids.size { result[node] == description.get(@ids.key_at(node)) }
+  claim result.size == @ids.size()
+  claim every node in 0..@ids.size() { result[node] == @mark_on(node, description) }
 
-  @ids.keys().map(id => description.get(id))
+  range_list(0, @ids.size()).map(node => @mark_on(node, description))
+}
+
+spec fn Tree.mark_on(self, node: Int, description: Description<Id>) -> Mark? {
+  try description.get(try @ids.id_at(node))
 }

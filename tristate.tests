@@ -56,7 +56,18 @@ test "a problem names its node" {
   expect "{Problem<Int>.already_loaded(7)}" == "node 7 already has its children"
 }
 
-fn Tree.ids_in(self, wanted: State) -> List<Id> { @ids.keys().filter(id => @state(id) == wanted) }
+// Returns every node, a level at a time.
+fn Tree.all_ids(self) -> List<Id> {
+  var found = @roots(), at = 0
+  while at < found.size {
+    found.append(@children(found[at]))
+    at += 1
+  }
+
+  found
+}
+
+fn Tree.ids_in(self, wanted: State) -> List<Id> { @all_ids().filter(id => @state(id) == wanted) }
 
 test "checking a node checks all that's beneath it, and leaves its ancestors mixed" {
   var tree = folders()

@@ -1,0 +1,82 @@
+// Gives ids the numbers of their nodes, in the order that they arrive.
+
+must only panic explicitly
+
+pub type Numbering<Id: Key + Copy + Owned> {
+  numbers: Map<Id, Size>,
+  // Where each number's entry is in `numbers`, so that an id isn't stored twice.
+  places: List<Size?>,
+}
+  claim every at in 0..@numbers.size {
+    @numbers.value_at(at) < @places.size and @places[@numbers.value_at(at)] == at
+  }
+  claim every number, place in @places {
+    if place is some(at) { at < @numbers.size and @numbers.value_at(at) == number }
+  }
+
+pub fn Numbering.new() -> Numbering<Id> {
+  claim result.size() == 0 and every id: Id { result.number_of(id) is none }
+
+  Numbering { numbers: Map(), places: [] }
+}
+
+// How many numbers have been given out.
+pub fn Numbering.size(self) -> Size { @places.size }
+
+pub fn Numbering.has(self, id: Id) -> Bool { @numbers.has(id) }
+
+pub fn Numbering.number_of(self, id: Id) -> Size? {
+  claim if result is some(number) { @id_at(number) == id }
+
+  try @numbers.get(id)
+}
+
+pub fn Numbering.id_of(self, number: Size) -> read Id {
+  proved require @is_in_use(number)
+
+  claim @id_at(number) == result
+
+  @numbers.key_at(@places[number] else panic("the number is in use"))
+}
+
+pub fn Numbering.ids_of(self, numbers: [Size]) -> List<Id> {
+  proved require every number in numbers { @is_in_use(number) }
+
+  claim result == @ids_at(numbers)
+
+  numbers.map(number => @id_of(number))
+}
+
+// Gives the next numbers to ids that have none.
+pub fn Numbering.add(edit self, batch: [Id]) {
+  spec before = old self
+  spec first = old @places.size
+
+  proved require batch.all_distinct(id => id) and every id in batch { not @numbers.has(id) }
+
+  claim @size() == first + batch.size
+  claim every at, id in batch { @number_of(id) == first + at and @id_at(first + at) == id }
+  claim every id: Id { batch.has(id) or @number_of(id) == before.number_of(id) }
+  claim every number in 0..first { @id_at(number) == before.id_at(number) }
+
+  for id in batch {
+    @places.push(@numbers.size)
+    @numbers[id] = @places.size - 1
+  }
+}
+
+pub spec fn Numbering.is_in_use(self, number: Int) -> Bool { @id_at(number) is not none }
+
+pub spec fn Numbering.id_at(self, number: Int) -> Id? {
+  claim if result is some(id) { 0 <= number < @places.size and @numbers.get(id) == number }
+
+  @numbers.key_at(try (try @places.get(number)))
+}
+
+pub spec fn Numbering.ids_at(self, numbers: [Size]) -> [Id] {
+  claim if every number in numbers { @is_in_use(number) } {
+    result.size == numbers.size and every at, number in numbers { @id_at(number) == result[at] }
+  }
+
+  numbers.filter_map(number => @id_at(number))
+}
