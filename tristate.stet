@@ -4,8 +4,10 @@ pub module
 
 must terminate
 
-part core/proofs/tristate
+part saving, core/proofs/tristate
 
+import bytes { Bytes }
+import json { Json }
 import ./core/fewest { describes, fewest_marks, mark_count }
 import ./core/marks { included_nodes }
 import ./core/numbering { Numbering }

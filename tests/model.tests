@@ -119,6 +119,20 @@ fn expect_described(tree: Tree<Int>, model: Model) {
   expect_same_states(restored, model)
 }
 
+fn expect_reopened(tree: Tree<Int>, model: Model) {
+  reopened = Tree<Int>.reopen(tree.save())
+  expect reopened.roots() == model.children(none) and reopened.describe() == tree.describe()
+  for node in model.nodes() {
+    is_saved = not (model.parents[node] is some(parent) and model.state(parent) != :mixed)
+    expect reopened.has(node) == is_saved
+    if is_saved {
+      state = model.state(node)
+      expect reopened.state(node) == state
+      expect reopened.children(node) == if state == :mixed { model.children(node) } else { [] }
+    }
+  }
+}
+
 type Count = Int where 0 <= it <= 4
 
 // A step's u8 picks one of the nodes so far.
@@ -165,6 +179,7 @@ test "the shape, the states and the description agree with the model after every
     expect_same_shape(tree, model)
     expect_same_states(tree, model)
     expect_described(tree, model)
+    expect_reopened(tree, model)
   }
 }
 
@@ -193,6 +208,7 @@ test "ties are broken as README.md says, in forests of forty nodes" (seed: u64) 
     }
 
     expect_described(tree, model)
+    expect_reopened(tree, model)
   }
 }
 
