@@ -66,6 +66,8 @@ fn make_every_call<Id: Key + Ordered + Copy + Owned>(roots: [Id], parent: Id, ch
   proof terms_follow_parents(tree, parent, Description<Id>())  // So does this one.
   restore(edit tree, original)
   tree.load(parent, children)
+  tree.refresh(parent, children)
+  tree.refresh_roots(roots)
   tree = Tree<Id>.reopen(tree.save())
   _ = (tree.has(parent), tree.roots(), tree.children(parent))
 }

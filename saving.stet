@@ -50,7 +50,7 @@ pub fn Tree.save(self) -> Saved<Id> {
 // loaded.
 pub fn Tree.reopen(saved: Saved<Id>) -> Tree<Id> fails Damage<Id> {
   tree = {
-    ensure_new(Numbering<Id>.new(), saved.checked)
+    ensure_no_duplicate(saved.checked, _ => false)
     Tree<Id>.build(saved)
   } catch problem {
     match problem {

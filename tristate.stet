@@ -4,11 +4,11 @@ pub module
 
 must terminate
 
-part saving, core/proofs/tristate
+part refreshing, saving, core/proofs/tristate
 
 import bytes { Bytes }
 import json { Json }
-import ./core/fewest { describes, fewest_marks, mark_count }
+import ./core/fewest { describes, fewest_marks, is_included_by_fewest, mark_count }
 import ./core/marks { included_nodes }
 import ./core/numbering { Numbering }
 import ./core/selection { Selection }
@@ -43,7 +43,13 @@ pub type Tree<Id: Key + Ordered + Copy + Owned> {
   selection: Selection,
 }
   claim @ids.size() == @selection.shape.nodes.size
-  claim every node in 0..@ids.size() { @ids.is_in_use(node) }
+  // A node that has left keeps its number, as an unchecked leaf that nothing leads to.
+  claim every node, links in @selection.shape.nodes {
+    @ids.is_in_use(node)
+      or (links.parent is none
+        and links.children.size == 0
+        and @selection.states[node] == :unchecked)
+  }
   claim @root_nodes.all_distinct(node => node)
   claim every node in @root_nodes { @ids.is_in_use(node) }
   claim every node, links in @selection.shape.nodes {
@@ -62,8 +68,8 @@ pub fn Tree.new(roots: [Id]) -> Tree<Id> fails Problem<Id> {
     }
   }
 
+  ensure_no_duplicate(roots, _ => false)
   var ids = Numbering<Id>.new()
-  ensure_new(ids, roots)
   ids.add(roots)
   Tree {
     ids,
@@ -106,7 +112,7 @@ pub fn Tree.load(edit self, parent: Id, children: [Id]) fails Problem<Id> {
 
   node = @node_of(parent)
   if not @selection.shape.is_leaf(node) { fail :already_loaded(parent) }
-  ensure_new(@ids, children)
+  ensure_no_duplicate(children, id => @has(id))
   @ids.add(children)
   @selection.add_children(node, children.size)
 }
@@ -269,11 +275,12 @@ fn map_in_order<Id: Key + Ordered + Copy + Owned>(take pairs: List<(Id, Mark)>) 
   description
 }
 
-// Refuses a batch if one of its ids is already there or is repeated.
-fn ensure_new<Id: Key + Copy + Owned>(ids: Numbering<Id>, batch: [Id]) fails Problem<Id> {
-  claim succeeds == (batch.all_distinct(id => id) and every id in batch { not ids.has(id) })
+// Refuses a batch if one of its ids is repeated, or is taken by another node.
+fn ensure_no_duplicate<Id: Key + Copy + Owned>(batch: [Id], is_taken: pure fn(Id) -> Bool)
+    fails Problem<Id> {
+  claim succeeds == (batch.all_distinct(id => id) and every id in batch { not is_taken(id) })
   claim if fails {
-    fails :duplicate(id) and batch.count_of(id) + Int(ids.has(id)) > 1
+    fails :duplicate(id) and batch.count_of(id) + Int(is_taken(id)) > 1
   }
 
   var seen = Set<Id>()
@@ -286,7 +293,7 @@ fn ensure_new<Id: Key + Copy + Owned>(ids: Numbering<Id>, batch: [Id]) fails Pro
     invariant every other: Id { seen.has(other) == batch[..at].has(other) }
 
     prove batch.count_of(id) == batch[..at].count_of(id) + 1 + batch[at + 1..].count_of(id)
-    if ids.has(id) or not seen.add(id) { fail :duplicate(id) }
+    if is_taken(id) or not seen.add(id) { fail :duplicate(id) }
   }
 }
 

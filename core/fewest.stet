@@ -6,7 +6,7 @@
 
 must only panic explicitly
 
-import ./marks { Mark, is_included }
+import ./marks { Mark, included_nodes, is_included }
 import ./selection { Selection, State }
 import ./shape { Shape }
 
@@ -38,6 +38,15 @@ pub fn fewest_marks(selection: Selection) -> List<Mark?> {
   }
 
   marks
+}
+
+// Whether the nearest of the fewest marks at or above a node is an include. Only a mixed node needs
+// them to be found.
+pub fn is_included_by_fewest(selection: Selection, node: Size) -> Bool {
+  require node < selection.shape.size()
+
+  if selection.states[node] != :mixed { return selection.states[node] == :checked }
+  included_nodes(selection.shape, fewest_marks(selection))[node]
 }
 
 // Whether these marks include every leaf that's checked, and no other.

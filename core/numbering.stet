@@ -65,6 +65,18 @@ pub fn Numbering.add(edit self, batch: [Id]) {
   }
 }
 
+// Forgets the ids that have these numbers. The numbers aren't given out again.
+pub fn Numbering.remove(edit self, numbers: [Size]) {
+  for number in numbers { @remove_one(number) }
+}
+
+fn Numbering.remove_one(edit self, number: Size) {
+  place = @places[number].take() else return
+  id = copy @numbers.key_at(place)
+  @numbers.swap_remove(id)
+  if place < @numbers.size { @places[@numbers.value_at(place)] = place }  // It filled the gap.
+}
+
 pub spec fn Numbering.is_in_use(self, number: Int) -> Bool { @id_at(number) is not none }
 
 pub spec fn Numbering.id_at(self, number: Int) -> Id? {

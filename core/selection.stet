@@ -77,6 +77,41 @@ pub fn Selection.add_children(edit self, parent: Size, count: Size) {
   @tallies.grow_by(count, Tally {})
 }
 
+// Adds leaves that have no parent.
+pub fn Selection.add_roots(edit self, count: Size, is_checked: Bool) {
+  @shape.add_roots(count)
+  @states.grow_by(count, State.of(is_checked))
+  @tallies.grow_by(count, Tally {})
+}
+
+// Replaces a node's children as `Shape.set_children` does. With none, it shows `is_checked`.
+pub fn Selection.set_children(
+  edit self,
+  parent: Size,
+  children: [Size],
+  is_checked: Bool,
+) -> List<Size> {
+  was = @states[parent]
+  earlier = @shape.set_children(parent, children)
+  tally = Tally.count(@states, children)
+  @tallies[parent] = tally
+  @states[parent] = if children.is_empty() { State.of(is_checked) } else { tally.parent_state() }
+  update_ancestors(@shape, edit @states, edit @tallies, parent, was)
+  earlier
+}
+
+// Returns the nodes within these roots, and leaves each of them alone and unchecked. Such a node
+// needs no mark, so nothing else in core/ has to know that it's gone.
+pub fn Selection.erase_trees(edit self, roots: [Size]) -> List<Size> {
+  erased = @shape.erase_trees(roots)
+  for node in erased {
+    @states[node] = :unchecked
+    @tallies[node] = Tally {}
+  }
+
+  erased
+}
+
 // Checks or clears a node and everything beneath it.
 pub fn Selection.set(edit self, node: Size, is_checked: Bool) {
   require node < @shape.size()

@@ -43,6 +43,32 @@ pub fn Shape.add_children(edit self, parent: Size, count: Size) {
   @nodes[parent].children = List.filled_by(count, offset => first + offset)
 }
 
+// Adds leaves that have no parent, which take the next `count` numbers.
+pub fn Shape.add_roots(edit self, count: Size) { @nodes.grow_by(count, Links { parent: none }) }
+
+// Replaces a node's children with some of them and some later roots, and returns the list that it
+// had. A child that's left out becomes a root.
+pub fn Shape.set_children(edit self, parent: Size, children: [Size]) -> List<Size> {
+  earlier = replace(edit @nodes[parent].children, children)
+  for child in earlier { @nodes[child].parent = none }
+  for child in children { @nodes[child].parent = parent }
+  earlier
+}
+
+// Takes away every link within these roots, and returns all the nodes that were there.
+pub fn Shape.erase_trees(edit self, roots: [Size]) -> List<Size> {
+  var pending = copy roots, erased = List<Size>()
+  while pending.pop() is some(node) {
+    decreases pending.size + @nodes.sum(links => links.children.size)
+
+    pending.extend(@nodes[node].children)
+    @nodes[node] = Links { parent: none }
+    erased.push(node)
+  }
+
+  erased
+}
+
 // Whether a node is `top` itself, or is anywhere beneath it.
 pub spec fn Shape.is_within(self, node: Int, top: Int) -> Bool {
   decreases max(node, 0)

@@ -16,6 +16,8 @@ test "a tree reopens with just its top level and the children of mixed nodes" {
   expect not tree.has("a1") and not tree.has("hosts")
   expect described(tree) == "exclude bo, include home"
 
+  tree.refresh("home", ["ann", "bo", "di", "ed"])
+  expect tree.state("ed") == :checked
   tree.load("ann", ["a3"])
   expect tree.state("a3") == :checked
 }
