@@ -1,11 +1,25 @@
-// Compares the package with a slow model that's written from the words of SPEC.md.
+// Compares the package with a slow model that's written from the words of SPEC.md, and of
+// the ticket on refreshing and reopening.
 import random
 import tristate { Description, Mark, State, Tree }
 
 // A node's id is its position in these lists. Only a leaf's entry in `is_checked` counts.
-data Model { parents: List<Int?>, is_checked: List<Bool> }
+data Model {
+  parents: List<Int?>,
+  is_checked: List<Bool>,
+  // The nodes that haven't left, with parents before their children, and siblings in order.
+  order: List<Int>,
+}
 
-fn Model.nodes(self) -> List<Int> { List.filled_by(@parents.size, node => node) }
+fn Model.new(parents: [Int?]) -> Model {
+  Model {
+    parents,
+    is_checked: List.filled(parents.size, false),
+    order: List.filled_by(parents.size, node => node),
+  }
+}
+
+fn Model.nodes(self) -> [Int] { @order }
 
 fn Model.is_leaf(self, node: Int) -> Bool { not @parents.has(node) }
 
@@ -37,7 +51,9 @@ fn Model.load(edit self, parent: Int, count: Int) -> List<Int> {
   first = @parents.size
   @parents.grow_by(count, parent)
   @is_checked.grow_by(count, @is_checked[parent])
-  List.filled_by(count, offset => first + offset)
+  children = List.filled_by(count, offset => first + offset)
+  @order.extend(children)
+  children
 }
 
 fn Model.is_included(self, node: Int, description: Description<Int>) -> Bool {
@@ -46,7 +62,7 @@ fn Model.is_included(self, node: Int, description: Description<Int>) -> Bool {
 }
 
 fn Model.apply(edit self, description: Description<Int>) {
-  @is_checked = @nodes().map(node => @is_included(node, description))
+  for node in copy @order { @is_checked[node] = @is_included(node, description) }
 }
 
 // The fewest marks that are needed beneath a node, if it's included and if it isn't.
@@ -93,6 +109,47 @@ fn Model.describe(self) -> Description<Int> {
   description
 }
 
+// Returns the first id that's repeated, or is elsewhere in the tree.
+fn Model.duplicate(self, parent: Int?, children: [Int]) -> Int? {
+  for at, id in children {
+    if children[..at].has(id) or (@order.has(id) and @parents[id] != parent) { return id }
+  }
+
+  none
+}
+
+fn Model.state_of_new_child(self, parent: Int?) -> Bool {
+  node = parent else return false
+  match @state(node) {
+    :checked => true
+    :unchecked => false
+    :mixed => @is_included(node, @describe())
+  }
+}
+
+fn Model.refresh(edit self, parent: Int?, children: [Int]) {
+  is_checked = @state_of_new_child(parent)
+  earlier = @children(parent)
+  outside = @order.filter(node => not earlier.any(child => @is_at_or_beneath(node, child)))
+  kept_beneath = @order.filter(node => {
+    earlier.any(child => children.has(child) and node != child and @is_at_or_beneath(node, child))
+  })
+
+  @order = outside + children + kept_beneath
+  for node in 0..@parents.size {
+    if not @order.has(node) { @parents[node] = none }
+  }
+
+  for child in children.filter(id => not earlier.has(id)) {
+    @parents.grow_to(child + 1, none)
+    @is_checked.grow_to(child + 1, false)
+    @parents[child] = parent
+    @is_checked[child] = is_checked
+  }
+
+  if children.is_empty() and parent is some(node) { @is_checked[node] = is_checked }
+}
+
 fn expect_same_states(tree: Tree<Int>, model: Model) {
   for node in model.nodes() { expect tree.state(node) == model.state(node) }
 }
@@ -103,7 +160,7 @@ fn expect_same_shape(tree: Tree<Int>, model: Model) {
     expect tree.has(node) and tree.children(node) == model.children(node)
   }
 
-  expect not tree.has(model.parents.size)
+  for id in 0..=model.parents.size { expect tree.has(id) == model.nodes().has(id) }
 }
 
 fn expect_described(tree: Tree<Int>, model: Model) {
@@ -133,6 +190,31 @@ fn expect_reopened(tree: Tree<Int>, model: Model) {
   }
 }
 
+fn refresh(edit tree: Tree<Int>, parent: Int?, children: [Int]) {
+  if parent is some(node) { tree.refresh(node, children) } else { tree.refresh_roots(children) }
+}
+
+fn refresh_both(edit tree: Tree<Int>, edit model: Model, parent: Int?, children: [Int]) {
+  if model.duplicate(parent, children) is some(id) {
+    expect refresh(edit tree, parent, children) fails :duplicate(named) and named == id
+    return
+  }
+
+  backup = tree.describe()
+  refresh(edit tree, parent, children)
+  model.refresh(parent, children)
+  for leaf in model.nodes().filter(node => model.is_leaf(node)) {
+    expect (tree.state(leaf) == :checked) == model.is_included(leaf, backup)
+  }
+}
+
+fn expect_agreement(tree: Tree<Int>, model: Model) {
+  expect_same_shape(tree, model)
+  expect_same_states(tree, model)
+  expect_described(tree, model)
+  expect_reopened(tree, model)
+}
+
 type Count = Int where 0 <= it <= 4
 
 // A step's u8 picks one of the nodes so far.
@@ -142,7 +224,7 @@ test "the shape, the states and the description agree with the model after every
   steps: List<Step>,
 ) {
   var tree = Tree<Int>.new([0, 1])
-  var model = Model { parents: [none, none], is_checked: [false, false] }
+  var model = Model.new([none, none])
   for step in steps {
     size = model.parents.size
     match step {
@@ -176,16 +258,13 @@ test "the shape, the states and the description agree with the model after every
       }
     }
 
-    expect_same_shape(tree, model)
-    expect_same_states(tree, model)
-    expect_described(tree, model)
-    expect_reopened(tree, model)
+    expect_agreement(tree, model)
   }
 }
 
 // Returns a forest of about forty nodes, with nothing checked.
 fn random_forest(edit rng: random.Rng) -> Model {
-  var model = Model { parents: [none, none, none], is_checked: [false, false, false] }
+  var model = Model.new([none, none, none])
   while model.parents.size < 40 {
     node = rng.below(model.parents.size)
     if model.is_leaf(node) { _ = model.load(node, 1 + rng.below(7)) }
@@ -209,6 +288,52 @@ test "ties are broken as README.md says, in forests of forty nodes" (seed: u64) 
 
     expect_described(tree, model)
     expect_reopened(tree, model)
+  }
+}
+
+// Returns most of a node's children, shuffled with some other ids. Those may be new, may have left
+// earlier, or now and then may be in the tree already.
+fn random_listing(edit rng: random.Rng, model: Model, parent: Int?) -> List<Int> {
+  if parent is not none and rng.below(8) == 0 { return [] }
+  var ids = model.children(parent).filter(_ => rng.below(5) > 0)
+  for _ in 0..rng.below(5) {
+    id = rng.below(60)
+    if not model.nodes().has(id) or rng.below(8) == 0 { ids.push(id) }
+  }
+
+  rng.shuffle(edit ids)
+  ids
+}
+
+test "a forest agrees with the model as it's refreshed, clicked and reopened" (seed: u64) {
+  set_time_limit(120s)
+  var rng = random.new(seed)
+  var model = random_forest(edit rng)
+  var tree = model.empty_tree()
+  for _ in 0..40 {
+    for _ in 0..rng.below(4) {
+      node = copy rng.choice(model.nodes()) else break
+      tree.toggle(node)
+      model.set(node, model.state(node) != :checked)
+    }
+
+    // Refreshing a random node's parent favors those with children, and reaches the top level.
+    picked = copy rng.choice(model.nodes())
+    parent = if picked is some(node) and rng.below(2) == 0 { model.parents[node] } else { picked }
+    refresh_both(edit tree, edit model, parent, random_listing(edit rng, model, parent))
+    expect_agreement(tree, model)
+
+    if rng.below(20) == 0 {
+      tree = Tree<Int>.reopen(tree.save())
+      for node in reverse copy model.order {
+        if model.state(node) != :mixed { model.refresh(node, []) }
+      }
+    } else if rng.below(10) == 0 {
+      description =
+        Map.of(model.nodes().filter(_ => rng.below(3) == 0), node => (node, Mark.all[node % 2]))
+      tree.apply(description)
+      model.apply(description)
+    }
   }
 }
 
@@ -280,7 +405,7 @@ test "no description of a forest of up to six nodes is smaller than the one expo
   size = each(0..=6)
   descriptions = all_descriptions(size)
   for parents in all_shapes(size) {
-    var model = Model { parents, is_checked: [] }
+    var model = Model.new(parents)
     var tree = model.empty_tree()
     expect_same_shape(tree, model)
     leaves = model.nodes().filter(node => model.is_leaf(node))
