@@ -35,6 +35,10 @@ fn Tree.replace_children(edit self, parent: Size?, children: [Id]) fails Problem
 
   staying = Set.of(nodes)
   @ids.remove(@selection.erase_trees(earlier.filter(node => not staying.has(node))))
+
+  // Once most numbers belong to nodes that have left, a new tree is built without them. That costs
+  // a constant amount for each node that has left since the last time.
+  if @ids.size() > 2 * @ids.count() { self = Tree<Id>.build(@outline(:all_nodes)) }
 }
 
 fn Tree.is_elsewhere(self, id: Id, parent: Size?) -> Bool {

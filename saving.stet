@@ -31,20 +31,7 @@ Damage<Id: Shown> is Shown {
 }
 
 // Keeps the top level and the children of every mixed node, and nothing beneath any other node.
-pub fn Tree.save(self) -> Saved<Id> {
-  var branches = List<Branch<Id>>(), checked = List<Id>()
-  for node, links in @selection.shape.nodes {
-    state = @selection.states[node]
-    if state == :mixed {
-      branches.push(Branch { parent: @ids.id_of(node), children: @ids.ids_of(links.children) })
-    } else if state == :checked
-        and not (links.parent is some(parent) and @selection.states[parent] != :mixed) {
-      checked.push(@ids.id_of(node))
-    }
-  }
-
-  Saved { roots: @roots(), branches, checked }
-}
+pub fn Tree.save(self) -> Saved<Id> { @outline(:mixed_nodes) }
 
 // Makes a tree of just the nodes that were saved. Those that aren't mixed are leaves, and can be
 // loaded.
@@ -70,6 +57,32 @@ pub fn Tree.reopen(saved: Saved<Id>) -> Tree<Id> fails Damage<Id> {
 
 fn Tree.is_mixed(self, id: Id) -> Bool {
   @ids.number_of(id) is some(node) and @selection.states[node] == :mixed
+}
+
+// Which nodes have their children in an outline.
+type Opened = mixed_nodes | all_nodes
+
+fn Tree.is_open(self, node: Size, opened: Opened) -> Bool {
+  require node < @selection.shape.size()
+
+  match opened {
+    :mixed_nodes => @selection.states[node] == :mixed
+    :all_nodes => not @selection.shape.is_leaf(node)
+  }
+}
+
+fn Tree.outline(self, opened: Opened) -> Saved<Id> {
+  var branches = List<Branch<Id>>(), checked = List<Id>()
+  for node, links in @selection.shape.nodes {
+    if links.parent is some(parent) and not @is_open(parent, opened) { continue }
+    if @is_open(node, opened) {
+      branches.push(Branch { parent: @ids.id_of(node), children: @ids.ids_of(links.children) })
+    } else if @selection.states[node] == :checked {
+      checked.push(@ids.id_of(node))
+    }
+  }
+
+  Saved { roots: @roots(), branches, checked }
 }
 
 // This takes linear time, since a box only ever goes from unchecked to mixed to checked.

@@ -251,3 +251,26 @@ test "a description whose ids aren't Text is saved in JSON as pairs" {
   expect json.encode(description) == saved
   expect json.decode<Description<Int>>(saved) == description
 }
+
+test "nodes that have left don't pile up, and clearing them away changes nothing else" {
+  var tree = folders()
+  tree.check("home")
+  tree.clear("cv")
+  tree.load("etc", ["hosts"])
+  tree.refresh("home", ["photos", "docs", "music"])
+  tree.load("music", ["song"])
+  before = tree
+  for n in 0..100 {
+    tree.refresh("music", ["song{n}"])
+    expect tree.selection.shape.size() <= 2 * tree.all_ids().size
+  }
+
+  tree.refresh("music", ["song"])
+  expect tree.all_ids() == before.all_ids() and tree.describe() == before.describe()
+  for id in tree.all_ids() {
+    expect tree.state(id) == before.state(id) and tree.children(id) == before.children(id)
+  }
+
+  tree.refresh_roots([])
+  expect tree.selection.shape.size() == 0
+}

@@ -23,6 +23,9 @@ pub fn Numbering.new() -> Numbering<Id> {
 // How many numbers have been given out.
 pub fn Numbering.size(self) -> Size { @places.size }
 
+// How many numbers still have their ids.
+pub fn Numbering.count(self) -> Size { @numbers.size }
+
 pub fn Numbering.has(self, id: Id) -> Bool { @numbers.has(id) }
 
 pub fn Numbering.number_of(self, id: Id) -> Size? {
