@@ -1,7 +1,9 @@
 // Times each call on trees of a million nodes, in the shapes that are hardest for it. A recursion
 // would overflow the stack here, and a call that did more work than README.md says would take
 // minutes or hours.
-import tristate { Description, Mark, Tree }
+import bytes
+import json
+import tristate { Description, Mark, Saved, Tree }
 
 const node_count = 1_000_000
 
@@ -105,6 +107,30 @@ fn try_shape(shape: Shape) {
   run_stage("compare", node_count, node => {
     ensure(restored.state(id_of(node)) == tree.state(id_of(node)), "it's restored")
   })
+
+  try_reopening(tree, description)
+  try_refreshing(edit tree, description)
+}
+
+// In a comb or a broom, the mixed nodes are half a million deep.
+fn try_reopening(tree: Tree<Int>, description: Description<Int>) {
+  var text = "", encoded = List<u8>(), reopened = Tree<Int>.new([])
+  run_stage("save as JSON", 1, _ => { text = json.encode(tree.save()) })
+  run_stage("save as bytes", 1, _ => { encoded = bytes.encode(tree.save()) })
+  run_stage("reopen", 1, _ => { reopened = Tree<Int>.reopen(json.decode<Saved<Int>>(text)) })
+  ensure(bytes.try_decode<Saved<Int>>(encoded) == tree.save(), "the bytes read back")
+  ensure(reopened.describe() == description, "it has the same description")
+}
+
+// A refresh that only reorders mustn't describe the tree, or look above or beneath its two lists.
+fn try_refreshing(edit tree: Tree<Int>, description: Description<Int>) {
+  run_stage("reverse each node's children", node_count, node => {
+    tree.refresh(id_of(node), tree.children(id_of(node)).reversed())
+  })
+
+  ensure(tree.describe() == description, "the order doesn't change the description")
+  run_stage("remove all but the root", 1, _ => tree.refresh(id_of(0), []))
+  run_stage("describe what's left", node_count, _ => { _ = tree.describe() })
 }
 
 // Each click changes just the root and one leaf, so it has to pass over the rest of the comb.
@@ -127,8 +153,58 @@ fn try_clicks_among_many_siblings() {
   run_stage("toggle a leaf", node_count, _ => tree.toggle(id_of(node_count - 2)))
 }
 
+fn count_nodes(tree: Tree<Int>) -> Int {
+  var pending = tree.roots(), count = 0
+  while pending.pop() is some(id) {
+    count += 1
+    pending.append(tree.children(id))
+  }
+
+  count
+}
+
+// A watcher replaces one file at a time in a checked folder, whose ancestors are all mixed. It goes
+// on until more nodes have left than the tree holds.
+fn try_watching_a_folder(shape: Shape) {
+  Console.print("{shape.name}, with a folder of ten files")
+  var tree = load_tree(shape)
+  folder = id_of(node_count - 1)
+  var files = List.filled_by(10, n => -1 - n)
+  tree.check(folder)
+  tree.load(folder, files)
+  description = tree.describe()
+  run_stage("replace a file", node_count + 100_000, at => {
+    files[at % 10] = -11 - at
+    tree.refresh(folder, files)
+  })
+
+  ensure(count_nodes(tree) == node_count + 10, "it has as many nodes as before")
+  ensure(tree.describe() == description, "it has the same description")
+  run_stage("empty the folder and fill it", 100_000, _ => {
+    tree.refresh(folder, [])
+    tree.refresh(folder, files)
+  })
+
+  run_stage("replace a root", 100_000, at => tree.refresh_roots([2 * node_count + at, id_of(0)]))
+}
+
+// Taking a child from a mixed node mustn't describe the tree.
+fn try_deleting_from_mixed_nodes() {
+  Console.print("comb, losing its leaves")
+  var tree = load_tree(:comb)
+  tree.check(id_of(node_count - 1))
+  run_stage("delete a leaf", node_count / 2 - 2, level => {
+    tree.refresh(id_of(2 * level), [id_of(2 * level + 2)])
+  })
+
+  ensure(tree.state(id_of(0)) == :mixed, "the root is still mixed")
+  run_stage("add to a mixed node", 1, _ => tree.refresh(id_of(0), [id_of(2), -1]))
+}
+
 fn main() {
   for shape in Shape.all { try_shape(shape) }
   try_clicks_above_a_large_subtree()
   try_clicks_among_many_siblings()
+  for shape in [Shape.bushy, Shape.comb] { try_watching_a_folder(shape) }
+  try_deleting_from_mixed_nodes()
 }
