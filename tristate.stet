@@ -284,6 +284,7 @@ fn ensure_no_duplicate<Id: Key + Copy + Owned>(batch: [Id], is_taken: pure fn(Id
   }
 
   var seen = Set<Id>()
+  seen.reserve(batch.size)
   for at, id in batch {
     // The proof can do without this, but then takes a long search.
     invariant every later in 0..at {

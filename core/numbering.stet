@@ -62,6 +62,8 @@ pub fn Numbering.add(edit self, batch: [Id]) {
   claim every id: Id { batch.has(id) or @number_of(id) == before.number_of(id) }
   claim every number in 0..first { @id_at(number) == before.id_at(number) }
 
+  @numbers.reserve(batch.size)
+  @places.reserve(batch.size)
   for id in batch {
     @places.push(@numbers.size)
     @numbers[id] = @places.size - 1
