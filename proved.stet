@@ -17,6 +17,39 @@ pub fn restore<Id: Key + Ordered + Copy + Owned>(edit tree: Tree<Id>, original: 
   proof tree.description_decides_states(original, description)
 }
 
+// What I see after a refresh is what my backup would have taken.
+pub fn refresh_after_backup<Id: Key + Ordered + Copy + Owned>(
+  edit tree: Tree<Id>,
+  parent: Id?,
+  children: [Id],
+) -> Description<Id> {
+  claim if succeeds { tree.is_described_by(result) and (old tree).exports(result) }
+
+  backup = tree.describe()
+  if parent is some(id) { tree.refresh(id, children) } else { tree.refresh_roots(children) }
+  proof tree.refresh_follows_description(old tree, parent, children, backup)
+  backup
+}
+
+// A saved tree always reopens, with the same boxes, and exports the same description.
+pub fn save_and_reopen<Id: Key + Ordered + Copy + Owned>(original: Tree<Id>) -> Tree<Id> {
+  claim succeeds and result.is_reopened(original)
+  claim if succeeds {
+    every description: Description<Id> {
+      result.exports(description) == original.exports(description)
+    }
+  }
+
+  tree = Tree<Id>.reopen(original.save())
+  prove every description: Description<Id> {
+    tree.exports(description) == original.exports(description)
+  } by {
+    tree.reopened_exports_alike(original, description)
+  }
+
+  tree
+}
+
 // Checking, clearing, toggling and applying keep the same nodes, so they can't disturb the tree
 // that a caller draws.
 pub proof fn same_nodes_draw_alike<Id: Key + Ordered + Copy + Owned>(a: Tree<Id>, b: Tree<Id>) {
@@ -66,9 +99,8 @@ fn make_every_call<Id: Key + Ordered + Copy + Owned>(roots: [Id], parent: Id, ch
   proof terms_follow_parents(tree, parent, Description<Id>())  // So does this one.
   restore(edit tree, original)
   tree.load(parent, children)
-  tree.refresh(parent, children)
-  tree.refresh_roots(roots)
-  tree = Tree<Id>.reopen(tree.save())
+  _ = refresh_after_backup(edit tree, parent, children)
+  tree = save_and_reopen(tree)
   _ = (tree.has(parent), tree.roots(), tree.children(parent))
 }
 

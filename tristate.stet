@@ -4,7 +4,7 @@ pub module
 
 must terminate
 
-part refreshing, saving, core/proofs/tristate
+part refreshing, saving, core/proofs/refreshing, core/proofs/saving, core/proofs/tristate
 
 import bytes { Bytes }
 import json { Json }
@@ -60,7 +60,7 @@ pub type Tree<Id: Key + Ordered + Copy + Owned> {
 pub fn Tree.new(roots: [Id]) -> Tree<Id> fails Problem<Id> {
   claim succeeds == roots.all_distinct(id => id)
   claim if fails { fails :duplicate(id) and roots.count_of(id) > 1 }
-  claim if succeeds { result.root_list() == roots }
+  claim if succeeds { result.root_list() == roots and result.vacancies() == 0 }
   claim if succeeds {
     every id: Id {
       result.shown(id) == (if roots.has(id) { some(State.unchecked) } else { none })
@@ -109,6 +109,7 @@ pub fn Tree.load(edit self, parent: Id, children: [Id]) fails Problem<Id> {
   }
 
   claim every id: Id { id == parent or @child_list(id) == before.child_list(id) }
+  claim @vacancies() == before.vacancies()
 
   node = @node_of(parent)
   if not @selection.shape.is_leaf(node) { fail :already_loaded(parent) }
@@ -163,6 +164,7 @@ pub fn Tree.describe(self) -> Description<Id> {
   }
 
   claim result.keys().is_sorted()
+  claim @exports(result)
 
   node_marks = fewest_marks(@selection)
   var pairs = List<(Id, Mark)>()
@@ -231,6 +233,7 @@ pub fn Tree.roots(self) -> List<Id> {
   claim result == @root_list() and result.all_distinct(id => id)
   claim every id: Id { result.has(id) == (@has(id) and @parent_of(id) is none) }
 
+  proof roots_by_id(self)
   @ids.ids_of(@root_nodes)
 }
 
@@ -247,6 +250,7 @@ pub fn Tree.children(self, id: Id) -> List<Id> fails Problem<Id> {
 
   claim if succeeds { result.is_empty() == @is_leaf(id) }
 
+  proof children_by_id(self, id)
   @ids.ids_of(@selection.shape.nodes[@node_of(id)].children)
 }
 
@@ -316,6 +320,9 @@ pub spec fn Tree.child_list(self, id: Id) -> [Id] {
   @ids.ids_at(@selection.shape.nodes[node].children)
 }
 
+// How many nodes have left, but still take up room.
+pub spec fn Tree.vacancies(self) -> Int { @ids.size() - @ids.count() }
+
 pub spec fn Tree.is_leaf(self, id: Id) -> Bool {
   @ids.number_of(id) is some(node) and @selection.shape.is_leaf(node)
 }
@@ -362,6 +369,20 @@ pub spec fn Tree.is_described_by(self, description: Description<Id>) -> Bool {
   every id: Id {
     if @is_leaf(id) { @is_included_by(id, description) == (@shown(id) == :checked) }
   }
+}
+
+// Whether this is the very description that `describe` returns.
+pub spec fn Tree.exports(self, description: Description<Id>) -> Bool {
+  every id: Id { description.get(id) == @exported_mark(id) }
+}
+
+spec fn Tree.exported_mark(self, id: Id) -> Mark? {
+  fewest.picked_mark(@selection, try @ids.number_of(id))
+}
+
+// Whether the nearest mark at or above a node is an include, in the description that's exported.
+pub spec fn Tree.is_exported(self, id: Id) -> Bool {
+  @ids.number_of(id) is some(node) and fewest.is_picked(@selection, node)
 }
 
 spec fn Tree.marks_by_node(self, description: Description<Id>) -> [Mark?] {

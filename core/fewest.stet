@@ -14,6 +14,7 @@ part proofs/fewest
 
 pub fn fewest_marks(selection: Selection) -> List<Mark?> {
   claim describes(selection, result)
+  claim every node, mark in result { mark == picked_mark(selection, node) }
   claim every rival: List<Mark?> {
     if describes(selection, rival) { mark_count(result) <= mark_count(rival) }
   }
@@ -31,6 +32,10 @@ pub fn fewest_marks(selection: Selection) -> List<Mark?> {
   }
 
   proof chosen_marks_describe(selection, margins, marks, included)
+  prove every node in 0..marks.size { included[node] == is_picked(selection, node) } by {
+    chosen_is_picked(selection, margins, marks, included, node)
+  }
+
   prove every rival: List<Mark?> {
     if describes(selection, rival) { mark_count(marks) <= mark_count(rival) }
   } by {
@@ -45,8 +50,12 @@ pub fn fewest_marks(selection: Selection) -> List<Mark?> {
 pub fn is_included_by_fewest(selection: Selection, node: Size) -> Bool {
   require node < selection.shape.size()
 
+  claim result == is_picked(selection, node)
+
   if selection.states[node] != :mixed { return selection.states[node] == :checked }
-  included_nodes(selection.shape, fewest_marks(selection))[node]
+  marks = fewest_marks(selection)
+  proof picked_marks_include(selection, marks, node)
+  included_nodes(selection.shape, marks)[node]
 }
 
 // Whether these marks include every leaf that's checked, and no other.
@@ -59,6 +68,47 @@ pub spec fn describes(selection: Selection, marks: [Mark?]) -> Bool {
 }
 
 pub spec fn mark_count(marks: [Mark?]) -> Int { marks.count(mark => mark is not none) }
+
+// These three say which of the smallest descriptions is found, so that two trees' can be compared.
+
+pub spec fn picked_mark(selection: Selection, node: Int) -> Mark? {
+  links = try selection.shape.nodes.get(node)
+  inherited = links.parent is some(parent) and is_picked(selection, parent)
+  if is_picked(selection, node) == inherited { none } else { Mark.of(is_picked(selection, node)) }
+}
+
+// Whether the nearest of those marks at or above a node is an include.
+pub spec fn is_picked(selection: Selection, node: Int) -> Bool {
+  decreases max(node, 0)
+
+  links = selection.shape.nodes.get(node) else return false
+  inherited = links.parent is some(parent) and is_picked(selection, parent)
+  margin = margin_of(selection, node)
+  match selection.states[node] {
+    :checked => true
+    :unchecked => false
+    :mixed => if -1 <= margin <= 1 { inherited } else { margin > 0 }
+  }
+}
+
+pub spec fn margin_of(selection: Selection, node: Int) -> Int {
+  links = selection.shape.nodes.get(node) else return 0
+  margin_so_far(selection, node, links.children.size)
+}
+
+// A leaf's margin, or the total of the votes of a node's first `count` children.
+spec fn margin_so_far(selection: Selection, node: Int, count: Int) -> Int {
+  decreases (max(selection.shape.nodes.size - node, 0), max(count, 0))
+
+  links = selection.shape.nodes.get(node) else return 0
+  if links.children.size == 0 {
+    return if selection.states[node] == :checked { 1 } else { -1 }
+  }
+
+  child = links.children.get(count - 1) else return 0
+  margin_so_far(selection, node, count - 1)
+    + vote(margin_so_far(selection, child, selection.shape.nodes[child].children.size))
+}
 
 // Returns each node's margin, which is its children's votes to include less their votes to exclude.
 // The node's own vote is that margin's sign. A leaf votes for its state.

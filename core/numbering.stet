@@ -15,7 +15,7 @@ pub type Numbering<Id: Key + Copy + Owned> {
   }
 
 pub fn Numbering.new() -> Numbering<Id> {
-  claim result.size() == 0 and every id: Id { result.number_of(id) is none }
+  claim result.size() == 0 and result.count() == 0 and every id: Id { result.number_of(id) is none }
 
   Numbering { numbers: Map(), places: [] }
 }
@@ -50,6 +50,15 @@ pub fn Numbering.ids_of(self, numbers: [Size]) -> List<Id> {
   numbers.map(number => @id_of(number))
 }
 
+pub fn Numbering.numbers_of(self, ids: [Id]) -> List<Size> {
+  proved require every id in ids { @numbers.has(id) }
+
+  claim result.size == ids.size
+    and every at, id in ids { @number_of(id) == result[at] and @id_at(result[at]) == id }
+
+  ids.map(id => @numbers[id])
+}
+
 // Gives the next numbers to ids that have none.
 pub fn Numbering.add(edit self, batch: [Id]) {
   spec before = old self
@@ -57,25 +66,69 @@ pub fn Numbering.add(edit self, batch: [Id]) {
 
   proved require batch.all_distinct(id => id) and every id in batch { not @numbers.has(id) }
 
-  claim @size() == first + batch.size
+  claim @size() == first + batch.size and @count() == before.count() + batch.size
   claim every at, id in batch { @number_of(id) == first + at and @id_at(first + at) == id }
   claim every id: Id { batch.has(id) or @number_of(id) == before.number_of(id) }
   claim every number in 0..first { @id_at(number) == before.id_at(number) }
 
   @numbers.reserve(batch.size)
   @places.reserve(batch.size)
-  for id in batch {
-    @places.push(@numbers.size)
-    @numbers[id] = @places.size - 1
+  for at, id in batch {
+    invariant @size() == first + at and @count() == before.count() + at
+    invariant every done in 0..at { @id_at(first + done) == batch[done] }
+    invariant every other: Id {
+      batch[..at].has(other) or @number_of(other) == before.number_of(other)
+    }
+
+    invariant every number in 0..first { @id_at(number) == before.id_at(number) }
+
+    @add_one(id)
   }
+}
+
+fn Numbering.add_one(edit self, id: Id) {
+  spec before = old self
+
+  proved require not @numbers.has(id)
+
+  claim @size() == before.size() + 1 and @count() == before.count() + 1
+  claim @id_at(before.size()) == id
+  claim every other: Id { other == id or @number_of(other) == before.number_of(other) }
+  claim every number in 0..before.size() { @id_at(number) == before.id_at(number) }
+
+  @places.push(@numbers.size)
+  @numbers[id] = @places.size - 1
 }
 
 // Forgets the ids that have these numbers. The numbers aren't given out again.
 pub fn Numbering.remove(edit self, numbers: [Size]) {
-  for number in numbers { @remove_one(number) }
+  spec before = old self
+
+  proved require every number in numbers { number < @places.size }
+
+  claim @size() == before.size()
+  claim every number in 0..@size() {
+    @id_at(number) == if numbers.has(number) { none } else { before.id_at(number) }
+  }
+
+  for at, number in numbers {
+    invariant @size() == before.size()
+    invariant every other in 0..@size() {
+      @id_at(other) == if numbers[..at].has(other) { none } else { before.id_at(other) }
+    }
+
+    @remove_one(number)
+  }
 }
 
 fn Numbering.remove_one(edit self, number: Size) {
+  require number < @places.size
+
+  claim @size() == (old self).size()
+  claim every other in 0..@size() {
+    @id_at(other) == if other == number { none } else { (old self).id_at(other) }
+  }
+
   place = @places[number].take() else return
   id = copy @numbers.key_at(place)
   @numbers.swap_remove(id)

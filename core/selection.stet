@@ -75,13 +75,28 @@ pub fn Selection.add_children(edit self, parent: Size, count: Size) {
   @states.grow_by(count, state)
   @tallies[parent] = Tally.of(state, count)
   @tallies.grow_by(count, Tally {})
+  proof kept_tallies(old @shape, old @states, @shape, @states)
+  proof full_tally(@shape, @states, parent, @tallies[parent], state)
 }
 
 // Adds leaves that have no parent.
 pub fn Selection.add_roots(edit self, count: Size, is_checked: Bool) {
+  spec before = old self
+  spec first = old @states.size
+
+  claim @shape.size() == first + count
+  claim every node in 0..first {
+    @shape.nodes[node] == before.shape.nodes[node] and @states[node] == before.states[node]
+  }
+
+  claim every node in first..first + count {
+    @shape.is_alone(node) and @states[node] == State.of(is_checked)
+  }
+
   @shape.add_roots(count)
   @states.grow_by(count, State.of(is_checked))
   @tallies.grow_by(count, Tally {})
+  proof kept_tallies(before.shape, before.states, @shape, @states)
 }
 
 // Replaces a node's children as `Shape.set_children` does. With none, it shows `is_checked`.
@@ -91,11 +106,24 @@ pub fn Selection.set_children(
   children: [Size],
   is_checked: Bool,
 ) -> List<Size> {
+  spec before = old self
+
+  proved require @shape.can_adopt(parent, children)
+
+  claim result == before.shape.nodes[parent].children
+  claim @shape.has_adopted(before.shape, parent, children)
+  claim if children.is_empty() { @states[parent] == State.of(is_checked) }
+  claim every node in 0..@shape.size() {
+    before.shape.is_within(parent, node) or @states[node] == before.states[node]
+  }
+
   was = @states[parent]
   earlier = @shape.set_children(parent, children)
   tally = Tally.count(@states, children)
   @tallies[parent] = tally
   @states[parent] = if children.is_empty() { State.of(is_checked) } else { tally.parent_state() }
+  prove @states.with_item_at(parent, was) == before.states
+  proof @shape.same_ancestors(before.shape, parent)
   update_ancestors(@shape, edit @states, edit @tallies, parent, was)
   earlier
 }
@@ -103,12 +131,33 @@ pub fn Selection.set_children(
 // Returns the nodes within these roots, and leaves each of them alone and unchecked. Such a node
 // needs no mark, so nothing else in core/ has to know that it's gone.
 pub fn Selection.erase_trees(edit self, roots: [Size]) -> List<Size> {
+  spec before = old self
+
+  proved require every root in roots {
+    root < @shape.nodes.size and @shape.nodes[root].parent is none
+  }
+
+  claim before.shape.are_trees(roots, result) and @shape.has_erased(before.shape, result)
+  claim every node, state in @states {
+    state == if result.has(node) { State.unchecked } else { before.states[node] }
+  }
+
   erased = @shape.erase_trees(roots)
-  for node in erased {
+  for at, node in erased {
+    invariant @states.size == @shape.size() and @tallies.size == @shape.size()
+    invariant every other in 0..@shape.size() {
+      if erased[..at].has(other) {
+        @states[other] == :unchecked and @tallies[other] == Tally {}
+      } else {
+        @states[other] == before.states[other] and @tallies[other] == before.tallies[other]
+      }
+    }
+
     @states[node] = :unchecked
     @tallies[node] = Tally {}
   }
 
+  proof kept_tallies(before.shape, before.states, @shape, @states)
   erased
 }
 
@@ -161,6 +210,7 @@ pub fn Selection.set_leaves(edit self, is_checked: [Bool]) {
       }
     }
 
+    spec states_before = @states
     tally = Tally.count(@states, @shape.nodes[node].children)
     @tallies[node] = tally
     @states[node] = if @shape.is_leaf(node) {
@@ -168,6 +218,8 @@ pub fn Selection.set_leaves(edit self, is_checked: [Bool]) {
     } else {
       tally.parent_state()
     }
+
+    proof kept_tallies(@shape, states_before, @shape, @states)
   }
 }
 
@@ -271,19 +323,25 @@ fn update_ancestors(
 
   claim tallies_are_right(shape, states, tallies) and states_follow_tallies(shape, states, tallies)
   claim every other in 0..shape.size() {
-    if other >= node or shape.is_leaf(other) { states[other] == (old states)[other] }
+    if other == node or shape.is_leaf(other) or not shape.is_within(node, other) {
+      states[other] == (old states)[other]
+    }
   }
 
   var child = node, child_was = was
   while states[child] != child_was and shape.nodes[child].parent is some(parent) {
-    invariant child <= node and states_follow_tallies(shape, states, tallies)
+    invariant shape.is_within(node, child) and states_follow_tallies(shape, states, tallies)
     invariant tallies_are_right(shape, states.with_item_at(child, child_was), tallies)
 
     decreases child
 
+    proof shape.within_child_is_within_parent(node, child, parent)
+    proof one_child_changes(shape, states, tallies, child, child_was)
     tallies[parent] = tallies[parent].plus(child_was, -1).plus(states[child], 1)
     child_was = states[parent]
     states[parent] = tallies[parent].parent_state()
     child = parent
   }
+
+  proof one_child_changes(shape, states, tallies, child, child_was)
 }

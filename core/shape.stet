@@ -44,21 +44,76 @@ pub fn Shape.add_children(edit self, parent: Size, count: Size) {
 }
 
 // Adds leaves that have no parent, which take the next `count` numbers.
-pub fn Shape.add_roots(edit self, count: Size) { @nodes.grow_by(count, Links { parent: none }) }
+pub fn Shape.add_roots(edit self, count: Size) {
+  spec first = old @nodes.size
+
+  claim @nodes.size == first + count
+    and every node in 0..first { @nodes[node] == (old @nodes)[node] }
+  claim every node in first..first + count { @is_alone(node) }
+
+  @nodes.grow_by(count, Links { parent: none })
+}
 
 // Replaces a node's children with some of them and some later roots, and returns the list that it
 // had. A child that's left out becomes a root.
 pub fn Shape.set_children(edit self, parent: Size, children: [Size]) -> List<Size> {
+  proved require @can_adopt(parent, children)
+
+  claim result == (old @nodes)[parent].children and @has_adopted(old self, parent, children)
+
   earlier = replace(edit @nodes[parent].children, children)
-  for child in earlier { @nodes[child].parent = none }
-  for child in children { @nodes[child].parent = parent }
+  spec before = @nodes
+  for at, child in earlier {
+    invariant @nodes.size == before.size
+    invariant every node, links in @nodes {
+      links.children == before[node].children
+        and links.parent == if earlier[..at].has(node) { none } else { before[node].parent }
+    }
+
+    @nodes[child].parent = none
+  }
+
+  spec orphaned = @nodes
+  for at, child in children {
+    invariant @nodes.size == before.size
+    invariant every node, links in @nodes {
+      links.children == before[node].children
+        and links.parent
+          == if children[..at].has(node) { some(parent) } else { orphaned[node].parent }
+    }
+
+    @nodes[child].parent = parent
+  }
+
   earlier
 }
 
 // Takes away every link within these roots, and returns all the nodes that were there.
 pub fn Shape.erase_trees(edit self, roots: [Size]) -> List<Size> {
+  spec before = old self
+
+  proved require every root in roots { root < @nodes.size and @nodes[root].parent is none }
+
+  claim before.are_trees(roots, result) and @has_erased(before, result)
+
   var pending = copy roots, erased = List<Size>()
   while pending.pop() is some(node) {
+    invariant @nodes.size == before.nodes.size
+    invariant every other, links in @nodes {
+      if erased.has(other) {
+        links.parent is none and links.children.size == 0
+      } else {
+        links == before.nodes[other]
+      }
+    }
+
+    invariant every other in pending { other < @nodes.size }
+    invariant every other in erased { other < @nodes.size }
+    invariant every other, links in before.nodes {
+      (erased.has(other) or pending.has(other))
+        == (roots.has(other) or (links.parent is some(parent) and erased.has(parent)))
+    }
+
     decreases pending.size + @nodes.sum(links => links.children.size)
 
     pending.extend(@nodes[node].children)
@@ -67,6 +122,47 @@ pub fn Shape.erase_trees(edit self, roots: [Size]) -> List<Size> {
   }
 
   erased
+}
+
+pub spec fn Shape.is_alone(self, node: Int) -> Bool {
+  0 <= node < @nodes.size and @nodes[node].parent is none and @nodes[node].children.size == 0
+}
+
+pub spec fn Shape.can_adopt(self, parent: Size, children: [Size]) -> Bool {
+  parent < @nodes.size and children.all_distinct(child => child) and every child in children {
+    parent < child < @nodes.size
+      and (@nodes[child].parent is none or @nodes[child].parent == parent)
+  }
+}
+
+// Whether this is an earlier shape in which `parent` has had its children replaced.
+pub spec fn Shape.has_adopted(self, earlier: Shape, parent: Size, children: [Size]) -> Bool {
+  @nodes.size == earlier.nodes.size and every node, links in @nodes {
+    was = earlier.nodes[node]
+    links.children == (if node == parent { children } else { was.children })
+      and links.parent
+        == if children.has(node) {
+          some(parent)
+        } else if was.parent == parent {
+          none
+        } else {
+          was.parent
+        }
+  }
+}
+
+// Whether the nodes are just these roots and everything beneath them.
+pub spec fn Shape.are_trees(self, roots: [Size], nodes: [Size]) -> Bool {
+  (every node in nodes { node < @nodes.size }) and every node, links in @nodes {
+    nodes.has(node) == (roots.has(node) or (links.parent is some(parent) and nodes.has(parent)))
+  }
+}
+
+// Whether this is an earlier shape in which these nodes have lost their links.
+pub spec fn Shape.has_erased(self, earlier: Shape, erased: [Size]) -> Bool {
+  @nodes.size == earlier.nodes.size and every node, links in @nodes {
+    if erased.has(node) { @is_alone(node) } else { links == earlier.nodes[node] }
+  }
 }
 
 // Whether a node is `top` itself, or is anywhere beneath it.
@@ -100,4 +196,25 @@ pub proof fn Shape.leaf_is_not_a_parent(self, node: Size) {
 pub proof fn Shape.within_child_is_within_parent(self, node: Int, child: Int, parent: Int) {
   require 0 <= child < @nodes.size, @nodes[child].parent == parent, @is_within(node, child)
   claim @is_within(node, parent)
+}
+
+// What a node is within depends only on the parents of it and of the nodes before it.
+pub proof fn Shape.same_ancestors(self, other: Shape, node: Int) {
+  require 0 <= node < @nodes.size, node < other.nodes.size
+  require every earlier in 0..=node { @nodes[earlier].parent == other.nodes[earlier].parent }
+  decreases node
+
+  claim every top: Int { @is_within(node, top) == other.is_within(node, top) }
+
+  if @nodes[node].parent is some(parent) { @same_ancestors(other, parent) }
+}
+
+pub proof fn Shape.trees_come_later(self, roots: [Size], nodes: [Size], limit: Int) {
+  require @are_trees(roots, nodes), every root in roots { root > limit }
+  claim every node in 0..@nodes.size { node > limit or not nodes.has(node) }
+}
+
+pub proof fn Shape.only_leaf_is_within_leaf(self, node: Int, leaf: Int) {
+  require 0 <= leaf < @nodes.size, @nodes[leaf].children.size == 0
+  claim @is_within(node, leaf) == (node == leaf)
 }

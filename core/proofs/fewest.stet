@@ -17,7 +17,7 @@ spec fn has_margin(selection: Selection, margins: [Int], node: Int) -> Bool {
       }
 }
 
-spec fn vote(margin: Int) -> Int {
+pub spec fn vote(margin: Int) -> Int {
   if margin > 0 { 1 } else if margin < 0 { -1 } else { 0 }
 }
 
@@ -66,6 +66,90 @@ proof fn chosen_marks_describe(
   claim describes(selection, marks)
 
   prove every node in 0..marks.size { is_included(selection.shape, marks, node) == included[node] }
+}
+
+// The votes of a node's children, in order.
+pub spec fn child_votes(selection: Selection, node: Int) -> [Int] {
+  links = selection.shape.nodes.get(node) else return []
+  links.children.map(child => vote(margin_of(selection, child)))
+}
+
+pub proof fn margin_is_sum(selection: Selection, node: Int) {
+  require 0 <= node < selection.shape.size(), not selection.shape.is_leaf(node)
+  claim margin_of(selection, node) == child_votes(selection, node).sum()
+
+  votes = child_votes(selection, node)
+  margin_so_far_is_sum(selection, node, votes.size)
+}
+
+proof fn margin_so_far_is_sum(selection: Selection, node: Int, count: Int) {
+  require 0 <= node < selection.shape.size(), not selection.shape.is_leaf(node)
+  require 0 <= count <= selection.shape.nodes[node].children.size
+  decreases count
+
+  claim margin_so_far(selection, node, count) == child_votes(selection, node)[..count].sum()
+
+  if count > 0 { margin_so_far_is_sum(selection, node, count - 1) }
+}
+
+proof fn counted_margin(selection: Selection, margins: [Int], node: Int) {
+  require are_margins(selection, margins), 0 <= node < margins.size
+  decreases margins.size - node
+
+  claim margins[node] == margin_of(selection, node)
+
+  prove every child in selection.shape.nodes[node].children {
+    margins[child] == margin_of(selection, child)
+  } by {
+    counted_margin(selection, margins, child)
+  }
+
+  if not selection.shape.is_leaf(node) { margin_is_sum(selection, node) }
+}
+
+proof fn chosen_is_picked(
+  selection: Selection,
+  margins: [Int],
+  marks: [Mark?],
+  included: [Bool],
+  node: Int,
+) {
+  require are_margins(selection, margins), are_chosen(selection, margins, marks, included)
+  require 0 <= node < marks.size
+  decreases node
+
+  claim included[node] == is_picked(selection, node)
+
+  counted_margin(selection, margins, node)
+  if selection.shape.nodes[node].parent is some(parent) {
+    chosen_is_picked(selection, margins, marks, included, parent)
+  }
+}
+
+pub proof fn picked_marks_include(selection: Selection, marks: [Mark?], node: Int) {
+  require marks.size == selection.shape.size(), 0 <= node < marks.size
+  require every other, mark in marks { mark == picked_mark(selection, other) }
+  decreases node
+
+  claim is_included(selection.shape, marks, node) == is_picked(selection, node)
+
+  if selection.shape.nodes[node].parent is some(parent) {
+    picked_marks_include(selection, marks, parent)
+  }
+}
+
+pub proof fn margin_follows_state(selection: Selection, node: Int) {
+  require 0 <= node < selection.shape.size()
+
+  claim if selection.states[node] == :checked { margin_of(selection, node) > 0 }
+  claim if selection.states[node] == :unchecked { margin_of(selection, node) < 0 }
+
+  margins = range_list(0, selection.shape.size()).map(each => margin_of(selection, each))
+  prove every each in 0..margins.size { has_margin(selection, margins, each) } by {
+    if not selection.shape.is_leaf(each) { margin_is_sum(selection, each) }
+  }
+
+  votes_for_its_state(selection, margins, node)
 }
 
 // A subtree that isn't mixed votes for its state.
@@ -159,6 +243,17 @@ spec fn total_under(shape: Shape, amounts: [Int], count: Int, limit: Int) -> Int
   }
 }
 
+proof fn one_more_amount(amounts: [Int], nodes: [Size], next: Int) {
+  require nodes.all_distinct(node => node), 0 <= next < amounts.size
+  decreases nodes.size
+
+  claim total_of(amounts[..next + 1], nodes)
+    == total_of(amounts[..next], nodes)
+      + if nodes.any(node => node == next) { amounts[next] } else { 0 }
+
+  if nodes.size > 0 { one_more_amount(amounts, nodes[..nodes.size - 1], next) }
+}
+
 proof fn one_more_parent(shape: Shape, amounts: [Int], parent: Int, limit: Int) {
   require amounts.size == shape.size(), 0 <= parent < shape.size(), 0 <= limit <= shape.size()
 
@@ -167,7 +262,10 @@ proof fn one_more_parent(shape: Shape, amounts: [Int], parent: Int, limit: Int) 
   claim total_under(shape, amounts, parent + 1, limit)
     == total_under(shape, amounts, parent, limit) + total_of(amounts[..limit], links.children)
 
-  if limit > 0 { one_more_parent(shape, amounts, parent, limit - 1) }
+  if limit > 0 {
+    one_more_parent(shape, amounts, parent, limit - 1)
+    one_more_amount(amounts, links.children, limit - 1)
+  }
 }
 
 proof fn no_parents_or_all(shape: Shape, amounts: [Int], limit: Int) {

@@ -68,6 +68,102 @@ spec fn reaches_down(shape: Shape, states: [State]) -> Bool {
   }
 }
 
+proof fn same_count(states: [State], others: [State], nodes: [Size], state: State) {
+  require every node in nodes { states.get(node) == others.get(node) }
+  claim count_showing(states, nodes, state) == count_showing(others, nodes, state)
+
+  count_same(nodes, node => states.get(node) == state, node => others.get(node) == state)
+}
+
+// A tally stays right if its node has the same children, in the same states.
+proof fn kept_tallies(earlier: Shape, before: [State], shape: Shape, states: [State]) {
+  claim every node in 0..min(earlier.nodes.size, shape.nodes.size) {
+    children = shape.nodes[node].children
+    if children == earlier.nodes[node].children
+        and every child in children { states.get(child) == before.get(child) } {
+      has_same_counts(states, children, before, earlier.nodes[node].children)
+    }
+  } by {
+    children = shape.nodes[node].children
+    if every child in children { states.get(child) == before.get(child) } {
+      same_count(states, before, children, :unchecked)
+      same_count(states, before, children, :mixed)
+      same_count(states, before, children, :checked)
+    }
+  }
+}
+
+spec fn has_same_counts(
+  states: [State],
+  nodes: [Size],
+  others: [State],
+  other_nodes: [Size],
+) -> Bool {
+  count_showing(states, nodes, :unchecked) == count_showing(others, other_nodes, :unchecked)
+    and count_showing(states, nodes, :mixed) == count_showing(others, other_nodes, :mixed)
+    and count_showing(states, nodes, :checked) == count_showing(others, other_nodes, :checked)
+}
+
+proof fn count_with_one_changed(
+  states: [State],
+  nodes: [Size],
+  node: Size,
+  was: State,
+  state: State,
+) {
+  require nodes.all_distinct(each => each), nodes.has(node), node < states.size
+  claim count_showing(states, nodes, state) - Int(states[node] == state)
+    == count_showing(states.with_item_at(node, was), nodes, state) - Int(was == state)
+
+  stale = states.with_item_at(node, was)
+  if nodes.find(node) is some(at) {
+    count_differs_at(nodes, at, each => states.get(each) == state, each => stale.get(each) == state)
+  }
+}
+
+// A child's change from `was` moves one count in its parent's tally, and no other.
+proof fn one_child_changes(
+  shape: Shape,
+  states: [State],
+  tallies: [Tally],
+  child: Size,
+  was: State,
+) {
+  require child < shape.nodes.size, states.size == shape.nodes.size
+  require tallies_are_right(shape, states.with_item_at(child, was), tallies)
+
+  claim every node, links in shape.nodes {
+    if shape.nodes[child].parent == node {
+      is_moved_tally(states, links.children, tallies[node], was, states[child])
+    } else {
+      is_tally_of(states, links.children, tallies[node])
+    }
+  }
+
+  kept_tallies(shape, states.with_item_at(child, was), shape, states)
+  if shape.nodes[child].parent is some(parent) {
+    siblings = shape.nodes[parent].children
+    count_with_one_changed(states, siblings, child, was, :unchecked)
+    count_with_one_changed(states, siblings, child, was, :mixed)
+    count_with_one_changed(states, siblings, child, was, :checked)
+  }
+}
+
+spec fn is_moved_tally(
+  states: [State],
+  nodes: [Size],
+  tally: Tally,
+  from: State,
+  to: State,
+) -> Bool {
+  count_showing(states, nodes, :unchecked)
+      == tally.unchecked - Int(from == :unchecked) + Int(to == :unchecked)
+    and count_showing(states, nodes, :mixed)
+      == tally.mixed - Int(from == :mixed) + Int(to == :mixed)
+    and count_showing(states, nodes, :checked)
+      == tally.checked - Int(from == :checked) + Int(to == :checked)
+}
+
 proof fn full_tally(shape: Shape, states: [State], node: Int, tally: Tally, state: State) {
   require children_show(shape, states, node, state)
   claim is_tally_of_children(shape, states, node, tally) == is_full(shape, node, tally, state)
@@ -120,6 +216,7 @@ proof fn filled_tallies(
   claim tallies_are_right(shape, states.with_item_at(top, before[top]), tallies)
 
   stale = states.with_item_at(top, before[top])
+  kept_tallies(shape, before, shape, stale)
   prove every node in 0..shape.size() {
     is_tally_of_children(shape, stale, node, tallies[node])
   } by {

@@ -23,10 +23,10 @@ proof fn has_every_mark<Id: Key + Ordered + Copy + Owned>(
 ) {
   claim mark_count(tree.marks_by_node(description)) <= description.size
 
-  marked = range_list(0, tree.ids.size())
-    .filter_map(node => tree.ids.id_at(node))
-    .filter(id => description.has(id))
-  pigeonhole(marked, id => id, description.keys())
+  marks = tree.marks_by_node(description)
+  marked = range_list(0, marks.size).filter(node => marks[node] is not none)
+  prove marked.size == mark_count(marks)
+  pigeonhole(marked, node => tree.ids.id_at(node), description.keys().map(id => some(id)))
 }
 
 // Whether the pairs are just the marks on the first `count` nodes.
@@ -52,9 +52,92 @@ pub proof fn Tree.description_decides_states(self, other: Tree<Id>, description:
   claim every id: Id { @shown(id) == other.shown(id) }
 
   described_by_id(self, description)
+  described_by_id(other, description)
+  prove @marks_by_node(description) == other.marks_by_node(description)
   prove every node in 0..@ids.size() {
     @selection.states[node] == other.selection.states[node]
   } by {
     @selection.leaves_decide_states(other.selection, node)
   }
+}
+
+proof fn roots_by_id<Id: Key + Ordered + Copy + Owned>(tree: Tree<Id>) {
+  claim tree.root_list().all_distinct(id => id)
+  claim every id: Id {
+    tree.root_list().has(id) == (tree.has(id) and tree.parent_of(id) is none)
+  }
+}
+
+proof fn children_by_id<Id: Key + Ordered + Copy + Owned>(tree: Tree<Id>, id: Id) {
+  claim tree.child_list(id).all_distinct(child => child)
+  claim every other: Id {
+    tree.child_list(id).has(other) == (tree.parent_of(other) == id)
+  }
+
+  claim tree.is_leaf(id) == (tree.has(id) and tree.child_list(id).size == 0)
+}
+
+// A node's number, or -1. An induction up or down the tree counts by it.
+spec fn Tree.rank(self, id: Id) -> Int {
+  claim -1 <= result < @ids.size() and (result >= 0) == @has(id)
+
+  @ids.number_of(id) else -1
+}
+
+proof fn parent_by_id<Id: Key + Ordered + Copy + Owned>(tree: Tree<Id>, id: Id) {
+  claim if tree.parent_of(id) is some(parent) {
+    0 <= tree.rank(parent) < tree.rank(id) and not tree.is_leaf(parent)
+  }
+
+  claim if tree.parent_of(id) is some(parent) {
+    tree.shown(parent) == :mixed or tree.shown(parent) == tree.shown(id)
+  }
+
+  if tree.parent_of(id) is some(parent) and tree.shown(parent) is some(state) and state != :mixed {
+    tree.selection.shows_its_children(tree.rank(parent), state)
+  }
+}
+
+proof fn state_by_id<Id: Key + Ordered + Copy + Owned>(tree: Tree<Id>, id: Id, state: State) {
+  require tree.has(id), state != :mixed
+
+  claim if tree.is_leaf(id) {
+    tree.shown(id) != :mixed
+  } else {
+    (tree.shown(id) == state) == every child in tree.child_list(id) { tree.shown(child) == state }
+  }
+
+  node = tree.rank(id)
+  if not tree.is_leaf(id) {
+    tree.selection.shows_its_children(node, state)
+    prove every at, child in tree.selection.shape.nodes[node].children {
+      tree.shown(tree.child_list(id)[at]) == tree.selection.states[child]
+    }
+  }
+}
+
+proof fn included_by_id<Id: Key + Ordered + Copy + Owned>(
+  tree: Tree<Id>,
+  id: Id,
+  description: Description<Id>,
+) {
+  require tree.has(id)
+
+  claim tree.is_included_by(id, description)
+    == if description.get(id) is some(mark) {
+      mark == :include
+    } else {
+      tree.parent_of(id) is some(parent) and tree.is_included_by(parent, description)
+    }
+}
+
+proof fn exported_by_id<Id: Key + Ordered + Copy + Owned>(
+  tree: Tree<Id>,
+  description: Description<Id>,
+  id: Id,
+) {
+  require tree.exports(description), tree.has(id)
+  claim tree.is_included_by(id, description) == tree.is_exported(id)
+
+  fewest.picked_marks_include(tree.selection, tree.marks_by_node(description), tree.rank(id))
 }

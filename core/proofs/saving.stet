@@ -1,0 +1,368 @@
+// Why building an outline gives back the nodes that it was made from. Nothing here is compiled.
+part of tristate
+
+// Whether the leaves that are checked are just those within these nodes.
+spec fn Tree.has_checked(self, tops: [Id]) -> Bool {
+  every id: Id {
+    if @is_leaf(id) {
+      (@shown(id) == :checked) == any top in tops { @is_within(id, top) }
+    }
+  }
+}
+
+spec fn Tree.has_mixed_parents(self, saved: Saved<Id>, count: Int) -> Bool {
+  every at, branch in saved.branches {
+    if at < count { branch.children.size > 0 and @shown(branch.parent) == :mixed }
+  }
+}
+
+proof fn outlined_by_number<Id: Key + Ordered + Copy + Owned>(
+  tree: Tree<Id>,
+  node: Size,
+  opened: Opened,
+) {
+  require node < tree.ids.size()
+
+  spec parent = tree.selection.shape.nodes[node].parent
+
+  claim if tree.ids.id_at(node) is some(id) {
+    tree.rank(id) == node
+      and tree.opens(id, opened) == tree.is_open(node, opened)
+      and tree.is_outlined(id, opened)
+        == (if parent is some(its) { tree.is_open(its, opened) } else { true })
+      and (tree.is_outlined(id, opened) or not tree.opens(id, opened))
+  } else {
+    not tree.is_open(node, opened) and tree.selection.states[node] != :checked
+  }
+
+  if tree.ids.id_at(node) is some(id) { parent_by_id(tree, id) }
+}
+
+proof fn one_more_branch<Id: Key + Ordered + Copy + Owned>(
+  before: Tree<Id>,
+  tree: Tree<Id>,
+  saved: Saved<Id>,
+  at: Int,
+) {
+  require 0 <= at < saved.branches.size
+
+  spec branch = saved.branches[at]
+
+  require before.has_loaded(saved, at), before.child_list(branch.parent).size == 0
+  require tree.root_list() == before.root_list(), tree.child_list(branch.parent) == branch.children
+  require every id: Id { tree.has(id) == (before.has(id) or branch.children.has(id)) }
+  require every id: Id {
+    id == branch.parent or tree.child_list(id) == before.child_list(id)
+  }
+
+  claim tree.has_loaded(saved, at + 1)
+
+  prove every id: Id {
+    saved.lists(id, at + 1) == (saved.lists(id, at) or branch.children.has(id))
+  }
+
+  prove every id: Id {
+    saved.fills(id, at + 1)
+      == (saved.fills(id, at) or (id == branch.parent and branch.children.size > 0))
+  }
+}
+
+proof fn one_more_check<Id: Key + Ordered + Copy + Owned>(
+  before: Tree<Id>,
+  tree: Tree<Id>,
+  checked: [Id],
+  at: Int,
+) {
+  require 0 <= at < checked.size, before.has_checked(checked[..at])
+  require tree.is_filled(before, checked[at], :checked)
+  claim tree.has_checked(checked[..at + 1])
+}
+
+proof fn same_nodes_of<Id: Key + Ordered + Copy + Owned>(
+  loaded: Tree<Id>,
+  tree: Tree<Id>,
+  saved: Saved<Id>,
+) {
+  require loaded.has_nodes_of(saved), tree.has_same_nodes(loaded)
+  claim tree.has_nodes_of(saved)
+
+  prove every id: Id {
+    tree.child_list(id) == loaded.child_list(id) and tree.has(id) == loaded.has(id)
+  }
+}
+
+// If only leaves were named, then just those are checked.
+proof fn checked_leaves<Id: Key + Ordered + Copy + Owned>(tree: Tree<Id>, checked: [Id], id: Id) {
+  require tree.has_checked(checked), tree.is_leaf(id), every top in checked { tree.is_leaf(top) }
+  claim tree.shown(id) == State.of(checked.has(id))
+
+  state_by_id(tree, id, :checked)
+  prove every top in checked { tree.is_within(id, top) == (id == top) } by {
+    tree.selection.shape.only_leaf_is_within_leaf(tree.rank(id), tree.rank(top))
+  }
+}
+
+proof fn built_shows_saved<Id: Key + Ordered + Copy + Owned>(saved: Saved<Id>, tree: Tree<Id>) {
+  require saved.is_tree(), tree.has_nodes_of(saved), tree.has_checked(saved.checked)
+  require tree.has_mixed_parents(saved, saved.branches.size)
+  claim every id: Id { tree.shown(id) == saved.shown(id) }
+
+  prove every top in saved.checked { tree.is_leaf(top) } by {
+    leaves_by_id(tree, top, :checked)
+    children_by_id(tree, top)
+  }
+
+  prove every id: Id { tree.shown(id) == saved.shown(id) } by {
+    children_by_id(tree, id)
+    if tree.is_leaf(id) { checked_leaves(tree, saved.checked, id) }
+  }
+}
+
+// What an outline says of one id, in its roots and its first `count` branches.
+proof fn listed_in_outline<Id: Key + Ordered + Copy + Owned>(
+  original: Tree<Id>,
+  saved: Saved<Id>,
+  opened: Opened,
+  id: Id,
+  count: Int,
+) {
+  require original.has_outline(saved, opened), 0 <= count <= saved.branches.size
+
+  spec limit = if count < saved.branches.size {
+    original.rank(saved.branches[count].parent)
+  } else {
+    original.ids.size()
+  }
+
+  claim saved.fills(id, count) == (original.opens(id, opened) and original.rank(id) < limit)
+  claim saved.lists(id, count)
+    == (original.is_outlined(id, opened)
+      and if original.parent_of(id) is some(parent) { original.rank(parent) < limit })
+
+  roots_by_id(original)
+  prove every at, branch in saved.branches {
+    (at < count) == (original.rank(branch.parent) < limit)
+      and branch.children.size > 0
+      and branch.children.has(id) == (original.parent_of(id) == branch.parent)
+  } by {
+    children_by_id(original, branch.parent)
+    state_by_id(original, branch.parent, :checked)
+  }
+}
+
+proof fn outline_is_tree<Id: Key + Ordered + Copy + Owned>(
+  original: Tree<Id>,
+  saved: Saved<Id>,
+  opened: Opened,
+) {
+  require original.has_outline(saved, opened)
+  claim saved.is_tree()
+
+  roots_by_id(original)
+  prove every at in 0..saved.branches.size { saved.can_load(at) } by {
+    branch = saved.branches[at]
+    listed_in_outline(original, saved, opened, branch.parent, at)
+    parent_by_id(original, branch.parent)
+    children_by_id(original, branch.parent)
+    prove every child in branch.children { not saved.lists(child, at) } by {
+      listed_in_outline(original, saved, opened, child, at)
+    }
+  }
+
+  prove every id in saved.checked { saved.lists(id, saved.branches.size) } by {
+    listed_in_outline(original, saved, opened, id, saved.branches.size)
+  }
+}
+
+// This is `is_outline_of` without the states.
+spec fn Tree.has_outlined_nodes(self, original: Tree<Id>, opened: Opened) -> Bool {
+  every id: Id {
+    @has(id) == original.is_outlined(id, opened)
+      and if @has(id) {
+        @is_leaf(id) != original.opens(id, opened)
+          and (@is_leaf(id) or @child_list(id) == original.child_list(id))
+      }
+  }
+}
+
+proof fn outline_has_same_parent<Id: Key + Ordered + Copy + Owned>(
+  original: Tree<Id>,
+  tree: Tree<Id>,
+  opened: Opened,
+  id: Id,
+) {
+  require tree.has_outlined_nodes(original, opened),
+    tree.root_list() == original.root_list(),
+    tree.has(id)
+  claim tree.parent_of(id) == original.parent_of(id)
+
+  roots_by_id(original)
+  roots_by_id(tree)
+  parent_by_id(tree, id)
+  if tree.parent_of(id) is some(parent) {
+    children_by_id(original, parent)
+    children_by_id(tree, parent)
+  }
+}
+
+proof fn outline_has_same_state<Id: Key + Ordered + Copy + Owned>(
+  original: Tree<Id>,
+  tree: Tree<Id>,
+  opened: Opened,
+  id: Id,
+) {
+  require tree.has_outlined_nodes(original, opened), tree.has(id)
+  require every leaf: Id {
+    if tree.is_leaf(leaf) { tree.shown(leaf) == original.shown(leaf) }
+  }
+
+  decreases tree.ids.size() - tree.rank(id)
+
+  claim tree.shown(id) == original.shown(id)
+
+  if not tree.is_leaf(id) {
+    children_by_id(tree, id)
+    children_by_id(original, id)
+    prove every child in tree.child_list(id) { tree.shown(child) == original.shown(child) } by {
+      parent_by_id(tree, child)
+      outline_has_same_state(original, tree, opened, child)
+    }
+
+    state_by_id(tree, id, :checked)
+    state_by_id(tree, id, :unchecked)
+    state_by_id(original, id, :checked)
+    state_by_id(original, id, :unchecked)
+  }
+}
+
+proof fn built_is_outline<Id: Key + Ordered + Copy + Owned>(
+  original: Tree<Id>,
+  saved: Saved<Id>,
+  opened: Opened,
+  tree: Tree<Id>,
+) {
+  require original.has_outline(saved, opened),
+    tree.has_nodes_of(saved),
+    tree.has_checked(saved.checked)
+  claim tree.is_outline_of(original, opened)
+
+  prove every id: Id {
+    tree.has(id) == original.is_outlined(id, opened)
+      and if tree.has(id) {
+        tree.is_leaf(id) != original.opens(id, opened)
+          and (tree.is_leaf(id) or tree.child_list(id) == original.child_list(id))
+      }
+  } by {
+    listed_in_outline(original, saved, opened, id, saved.branches.size)
+    children_by_id(tree, id)
+  }
+
+  prove every id: Id {
+    if tree.is_leaf(id) { tree.shown(id) == original.shown(id) }
+  } by {
+    checked_leaves(tree, saved.checked, id)
+    state_by_id(original, id, :checked)
+  }
+
+  prove every id: Id {
+    if tree.has(id) {
+      tree.shown(id) == original.shown(id) and tree.parent_of(id) == original.parent_of(id)
+    }
+  } by {
+    outline_has_same_parent(original, tree, opened, id)
+    outline_has_same_state(original, tree, opened, id)
+  }
+}
+
+proof fn saved_parents_are_mixed<Id: Key + Ordered + Copy + Owned>(
+  original: Tree<Id>,
+  saved: Saved<Id>,
+  tree: Tree<Id>,
+) {
+  require original.is_saved_as(saved), tree.is_reopened(original)
+  claim tree.has_mixed_parents(saved, saved.branches.size)
+
+  prove every branch in saved.branches {
+    branch.children.size > 0 and tree.shown(branch.parent) == :mixed
+  } by {
+    parent_by_id(original, branch.parent)
+    children_by_id(original, branch.parent)
+    state_by_id(original, branch.parent, :checked)
+  }
+}
+
+proof fn reopened_votes_alike<Id: Key + Ordered + Copy + Owned>(
+  original: Tree<Id>,
+  tree: Tree<Id>,
+  id: Id,
+) {
+  require tree.is_reopened(original), tree.has(id)
+  decreases tree.ids.size() - tree.rank(id)
+
+  spec margin = fewest.margin_of(tree.selection, tree.rank(id))
+  spec original_margin = fewest.margin_of(original.selection, original.rank(id))
+
+  claim fewest.vote(margin) == fewest.vote(original_margin)
+  claim tree.shown(id) != :mixed or margin == original_margin
+
+  fewest.margin_follows_state(tree.selection, tree.rank(id))
+  fewest.margin_follows_state(original.selection, original.rank(id))
+  if tree.shown(id) == :mixed {
+    state_by_id(tree, id, :checked)
+    state_by_id(original, id, :checked)
+    children_by_id(tree, id)
+    votes = fewest.child_votes(tree.selection, tree.rank(id))
+    original_votes = fewest.child_votes(original.selection, original.rank(id))
+    votes_by_id(tree, id)
+    votes_by_id(original, id)
+    prove every at, child in tree.child_list(id) { votes[at] == original_votes[at] } by {
+      parent_by_id(tree, child)
+      reopened_votes_alike(original, tree, child)
+    }
+
+    prove votes == original_votes
+  }
+}
+
+proof fn votes_by_id<Id: Key + Ordered + Copy + Owned>(tree: Tree<Id>, id: Id) {
+  require tree.has(id), not tree.is_leaf(id)
+
+  spec votes = fewest.child_votes(tree.selection, tree.rank(id))
+
+  claim fewest.margin_of(tree.selection, tree.rank(id)) == votes.sum()
+  claim votes.size == tree.child_list(id).size and every at, child in tree.child_list(id) {
+    votes[at] == fewest.vote(fewest.margin_of(tree.selection, tree.rank(child)))
+  }
+
+  fewest.margin_is_sum(tree.selection, tree.rank(id))
+}
+
+proof fn reopened_is_exported_alike<Id: Key + Ordered + Copy + Owned>(
+  original: Tree<Id>,
+  tree: Tree<Id>,
+  id: Id,
+) {
+  require tree.is_reopened(original), tree.has(id)
+  decreases tree.rank(id)
+
+  claim tree.is_exported(id) == original.is_exported(id)
+  claim tree.exported_mark(id) == original.exported_mark(id)
+
+  reopened_votes_alike(original, tree, id)
+  parent_by_id(tree, id)
+  if tree.parent_of(id) is some(parent) { reopened_is_exported_alike(original, tree, parent) }
+}
+
+// A node that wasn't saved had no mark, since its parent showed the same as it did.
+pub proof fn Tree.reopened_exports_alike(self, original: Tree<Id>, description: Description<Id>) {
+  require @is_reopened(original)
+  claim @exports(description) == original.exports(description)
+
+  prove every id: Id { @exported_mark(id) == original.exported_mark(id) } by {
+    if @has(id) {
+      reopened_is_exported_alike(original, self, id)
+    } else {
+      parent_by_id(original, id)
+    }
+  }
+}
