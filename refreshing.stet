@@ -49,7 +49,7 @@ fn Tree.replace_children(edit self, parent: Size?, children: [Id]) fails Problem
   spec before = old self
   spec parent_id = before.id_if_any(parent)
 
-  proved require if parent is some(node) { @ids.is_in_use(node) }
+  require if parent is some(node) { @ids.is_in_use(node) }
 
   claim succeeds == before.can_list(parent_id, children)
   claim if fails { identical(self, before) }
@@ -102,6 +102,7 @@ fn Tree.replace_children(edit self, parent: Size?, children: [Id]) fails Problem
   }
 
   spec linked = @selection.shape
+
   erased = @selection.erase_trees(leaving)
   proof if parent is some(node) {
     linked.trees_come_later(leaving, erased, node)

@@ -1,6 +1,7 @@
 // Gives ids the numbers of their nodes, in the order that they arrive.
-
-must only panic explicitly
+//
+// proved.stet rules out panics here. This code is generic, so with a `must` line of its own, every
+// user's release would have to prove its claims again for their ids.
 
 pub type Numbering<Id: Key + Copy + Owned> {
   numbers: Map<Id, Size>,
@@ -28,6 +29,12 @@ pub fn Numbering.count(self) -> Size { @numbers.size }
 
 pub fn Numbering.has(self, id: Id) -> Bool { @numbers.has(id) }
 
+pub fn Numbering.is_in_use(self, number: Int) -> Bool {
+  claim result == (@id_at(number) is not none)
+
+  0 <= number < @places.size and @places[number] is not none
+}
+
 pub fn Numbering.number_of(self, id: Id) -> Size? {
   claim if result is some(number) { @id_at(number) == id }
 
@@ -35,23 +42,25 @@ pub fn Numbering.number_of(self, id: Id) -> Size? {
 }
 
 pub fn Numbering.id_of(self, number: Size) -> read Id {
-  proved require @is_in_use(number)
+  require @is_in_use(number)
 
   claim @id_at(number) == result
 
   @numbers.key_at(@places[number] else panic("the number is in use"))
 }
 
+// allow(slow-guard): the call goes through the same list anyway.
 pub fn Numbering.ids_of(self, numbers: [Size]) -> List<Id> {
-  proved require every number in numbers { @is_in_use(number) }
+  require every number in numbers { @is_in_use(number) }
 
   claim result == @ids_at(numbers)
 
   numbers.map(number => @id_of(number))
 }
 
+// allow(slow-guard): the call goes through the same list anyway.
 pub fn Numbering.numbers_of(self, ids: [Id]) -> List<Size> {
-  proved require every id in ids { @numbers.has(id) }
+  require every id in ids { @numbers.has(id) }
 
   claim result.size == ids.size
     and every at, id in ids { @number_of(id) == result[at] and @id_at(result[at]) == id }
@@ -59,23 +68,32 @@ pub fn Numbering.numbers_of(self, ids: [Id]) -> List<Size> {
   ids.map(id => @numbers[id])
 }
 
-// Gives the next numbers to ids that have none.
+// Gives the next numbers to those of these ids that have none.
 pub fn Numbering.add(edit self, batch: [Id]) {
   spec before = old self
   spec first = old @places.size
+  spec are_new = batch.all_distinct(id => id) and every id in batch { not before.has(id) }
 
-  proved require batch.all_distinct(id => id) and every id in batch { not @numbers.has(id) }
+  claim if are_new {
+    @size() == first + batch.size and @count() == before.count() + batch.size
+  }
 
-  claim @size() == first + batch.size and @count() == before.count() + batch.size
-  claim every at, id in batch { @number_of(id) == first + at and @id_at(first + at) == id }
+  claim if are_new {
+    every at, id in batch { @number_of(id) == first + at and @id_at(first + at) == id }
+  }
+
   claim every id: Id { batch.has(id) or @number_of(id) == before.number_of(id) }
   claim every number in 0..first { @id_at(number) == before.id_at(number) }
 
   @numbers.reserve(batch.size)
   @places.reserve(batch.size)
   for at, id in batch {
-    invariant @size() == first + at and @count() == before.count() + at
-    invariant every done in 0..at { @id_at(first + done) == batch[done] }
+    invariant @size() >= first
+    invariant if are_new { @size() == first + at and @count() == before.count() + at }
+    invariant if are_new {
+      every done in 0..at { @id_at(first + done) == batch[done] }
+    }
+
     invariant every other: Id {
       batch[..at].has(other) or @number_of(other) == before.number_of(other)
     }
@@ -88,23 +106,23 @@ pub fn Numbering.add(edit self, batch: [Id]) {
 
 fn Numbering.add_one(edit self, id: Id) {
   spec before = old self
+  spec added = Int(not before.has(id))
 
-  proved require not @numbers.has(id)
-
-  claim @size() == before.size() + 1 and @count() == before.count() + 1
-  claim @id_at(before.size()) == id
+  claim @size() == before.size() + added and @count() == before.count() + added
+  claim before.has(id) or @id_at(before.size()) == id
   claim every other: Id { other == id or @number_of(other) == before.number_of(other) }
   claim every number in 0..before.size() { @id_at(number) == before.id_at(number) }
 
-  @places.push(@numbers.size)
-  @numbers[id] = @places.size - 1
+  next = @numbers.size
+  if @numbers.position_or_insert(id, @places.size) == next { @places.push(next) }
 }
 
 // Forgets the ids that have these numbers. The numbers aren't given out again.
+// allow(slow-guard): the call goes through the same list anyway.
 pub fn Numbering.remove(edit self, numbers: [Size]) {
   spec before = old self
 
-  proved require every number in numbers { number < @places.size }
+  require every number in numbers { number < @places.size }
 
   claim @size() == before.size()
   claim every number in 0..@size() {
@@ -135,8 +153,6 @@ fn Numbering.remove_one(edit self, number: Size) {
   if place < @numbers.size { @places[@numbers.value_at(place)] = place }  // It filled the gap.
 }
 
-pub spec fn Numbering.is_in_use(self, number: Int) -> Bool { @id_at(number) is not none }
-
 pub spec fn Numbering.id_at(self, number: Int) -> Id? {
   claim if result is some(id) { 0 <= number < @places.size and @numbers.get(id) == number }
 
@@ -144,7 +160,7 @@ pub spec fn Numbering.id_at(self, number: Int) -> Id? {
 }
 
 pub spec fn Numbering.ids_at(self, numbers: [Size]) -> [Id] {
-  claim if every number in numbers { @is_in_use(number) } {
+  claim if every number in numbers { @id_at(number) is not none } {
     result.size == numbers.size and every at, number in numbers { @id_at(number) == result[at] }
   }
 

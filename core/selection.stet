@@ -100,6 +100,7 @@ pub fn Selection.add_roots(edit self, count: Size, is_checked: Bool) {
 }
 
 // Replaces a node's children as `Shape.set_children` does. With none, it shows `is_checked`.
+// allow(slow-guard): the call goes through the same list anyway.
 pub fn Selection.set_children(
   edit self,
   parent: Size,
@@ -108,7 +109,7 @@ pub fn Selection.set_children(
 ) -> List<Size> {
   spec before = old self
 
-  proved require @shape.can_adopt(parent, children)
+  require @shape.accepts_children(parent, children)
 
   claim result == before.shape.nodes[parent].children
   claim @shape.has_adopted(before.shape, parent, children)
@@ -130,10 +131,11 @@ pub fn Selection.set_children(
 
 // Returns the nodes within these roots, and leaves each of them alone and unchecked. Such a node
 // needs no mark, so nothing else in core/ has to know that it's gone.
+// allow(slow-guard): the call goes through the same list anyway.
 pub fn Selection.erase_trees(edit self, roots: [Size]) -> List<Size> {
   spec before = old self
 
-  proved require every root in roots {
+  require every root in roots {
     root < @shape.nodes.size and @shape.nodes[root].parent is none
   }
 

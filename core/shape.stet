@@ -54,9 +54,18 @@ pub fn Shape.add_roots(edit self, count: Size) {
   @nodes.grow_by(count, Links { parent: none })
 }
 
+pub fn Shape.accepts_children(self, parent: Size, children: [Size]) -> Bool {
+  claim result == @can_adopt(parent, children)
+
+  parent < @nodes.size and Set.of(children).size == children.size and children.all(child => {
+    parent < child < @nodes.size
+      and (@nodes[child].parent is none or @nodes[child].parent == parent)
+  })
+}
+
 // Replaces a node's children with some of them and some later roots, and returns the list that it
 // had. A child that's left out becomes a root.
-pub fn Shape.set_children(edit self, parent: Size, children: [Size]) -> List<Size> {
+internal fn Shape.set_children(edit self, parent: Size, children: [Size]) -> List<Size> {
   proved require @can_adopt(parent, children)
 
   claim result == (old @nodes)[parent].children and @has_adopted(old self, parent, children)
@@ -89,7 +98,7 @@ pub fn Shape.set_children(edit self, parent: Size, children: [Size]) -> List<Siz
 }
 
 // Takes away every link within these roots, and returns all the nodes that were there.
-pub fn Shape.erase_trees(edit self, roots: [Size]) -> List<Size> {
+internal fn Shape.erase_trees(edit self, roots: [Size]) -> List<Size> {
   spec before = old self
 
   proved require every root in roots { root < @nodes.size and @nodes[root].parent is none }
