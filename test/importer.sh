@@ -25,6 +25,9 @@ fn territories() {
   tree.load(sweden, [north, Territory { country: "se", region: 2 }])
   tree.toggle(north)
   tree.apply(tree.describe())
+  tree = Tree<Territory>.reopen(tree.save())
+  tree.refresh(sweden, [Territory { country: "se", region: 3 }, north])
+  tree.refresh_roots([sweden])
   Console.print("{tree.roots().size} {tree.children(sweden).size} {tree.has(north)} {tree.state(sweden)}")
 }
 
@@ -39,6 +42,7 @@ cat >expected <<'END'
 mixed
 include /home
 exclude /home/bo
+checked
 checked
 1 2 true mixed
 END
