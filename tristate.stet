@@ -202,7 +202,6 @@ pub fn Tree.apply(edit self, description: Description<Id>) fails Problem<Id> {
 
   var node_marks = List<Mark?>.filled(@ids.size(), none)
   for id, mark in description {
-    invariant node_marks.size == @ids.size()
     invariant every done, _ in description { _rest.has(done) or @has(done) }
     invariant every node in 0..@ids.size() {
       node_marks[node]
@@ -233,7 +232,6 @@ pub fn Tree.roots(self) -> List<Id> {
   claim result == @root_list() and result.all_distinct(id => id)
   claim every id: Id { result.has(id) == (@has(id) and @parent_of(id) is none) }
 
-  proof roots_by_id(self)
   @ids.ids_of(@root_nodes)
 }
 

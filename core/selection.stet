@@ -76,7 +76,6 @@ pub fn Selection.add_children(edit self, parent: Size, count: Size) {
   @tallies[parent] = Tally.of(state, count)
   @tallies.grow_by(count, Tally {})
   proof kept_tallies(old @shape, old @states, @shape, @states)
-  proof full_tally(@shape, @states, parent, @tallies[parent], state)
 }
 
 // Adds leaves that have no parent.
@@ -96,7 +95,6 @@ pub fn Selection.add_roots(edit self, count: Size, is_checked: Bool) {
   @shape.add_roots(count)
   @states.grow_by(count, State.of(is_checked))
   @tallies.grow_by(count, Tally {})
-  proof kept_tallies(before.shape, before.states, @shape, @states)
 }
 
 // Replaces a node's children as `Shape.set_children` does. With none, it shows `is_checked`.
@@ -123,7 +121,6 @@ pub fn Selection.set_children(
   tally = Tally.count(@states, children)
   @tallies[parent] = tally
   @states[parent] = if children.is_empty() { State.of(is_checked) } else { tally.parent_state() }
-  prove @states.with_item_at(parent, was) == before.states
   proof @shape.same_ancestors(before.shape, parent)
   update_ancestors(@shape, edit @states, edit @tallies, parent, was)
   earlier
@@ -332,6 +329,7 @@ fn update_ancestors(
 
   var child = node, child_was = was
   while states[child] != child_was and shape.nodes[child].parent is some(parent) {
+    // Only the tally of this child's parent is out of date, and it still counts `child_was`.
     invariant shape.is_within(node, child) and states_follow_tallies(shape, states, tallies)
     invariant tallies_are_right(shape, states.with_item_at(child, child_was), tallies)
 

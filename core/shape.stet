@@ -73,7 +73,6 @@ internal fn Shape.set_children(edit self, parent: Size, children: [Size]) -> Lis
   earlier = replace(edit @nodes[parent].children, children)
   spec before = @nodes
   for at, child in earlier {
-    invariant @nodes.size == before.size
     invariant every node, links in @nodes {
       links.children == before[node].children
         and links.parent == if earlier[..at].has(node) { none } else { before[node].parent }
@@ -84,7 +83,6 @@ internal fn Shape.set_children(edit self, parent: Size, children: [Size]) -> Lis
 
   spec orphaned = @nodes
   for at, child in children {
-    invariant @nodes.size == before.size
     invariant every node, links in @nodes {
       links.children == before[node].children
         and links.parent
@@ -107,7 +105,6 @@ internal fn Shape.erase_trees(edit self, roots: [Size]) -> List<Size> {
 
   var pending = copy roots, erased = List<Size>()
   while pending.pop() is some(node) {
-    invariant @nodes.size == before.nodes.size
     invariant every other, links in @nodes {
       if erased.has(other) {
         links.parent is none and links.children.size == 0
@@ -116,8 +113,6 @@ internal fn Shape.erase_trees(edit self, roots: [Size]) -> List<Size> {
       }
     }
 
-    invariant every other in pending { other < @nodes.size }
-    invariant every other in erased { other < @nodes.size }
     invariant every other, links in before.nodes {
       (erased.has(other) or pending.has(other))
         == (roots.has(other) or (links.parent is some(parent) and erased.has(parent)))

@@ -243,17 +243,6 @@ spec fn total_under(shape: Shape, amounts: [Int], count: Int, limit: Int) -> Int
   }
 }
 
-proof fn one_more_amount(amounts: [Int], nodes: [Size], next: Int) {
-  require nodes.all_distinct(node => node), 0 <= next < amounts.size
-  decreases nodes.size
-
-  claim total_of(amounts[..next + 1], nodes)
-    == total_of(amounts[..next], nodes)
-      + if nodes.any(node => node == next) { amounts[next] } else { 0 }
-
-  if nodes.size > 0 { one_more_amount(amounts, nodes[..nodes.size - 1], next) }
-}
-
 proof fn one_more_parent(shape: Shape, amounts: [Int], parent: Int, limit: Int) {
   require amounts.size == shape.size(), 0 <= parent < shape.size(), 0 <= limit <= shape.size()
 
@@ -262,10 +251,7 @@ proof fn one_more_parent(shape: Shape, amounts: [Int], parent: Int, limit: Int) 
   claim total_under(shape, amounts, parent + 1, limit)
     == total_under(shape, amounts, parent, limit) + total_of(amounts[..limit], links.children)
 
-  if limit > 0 {
-    one_more_parent(shape, amounts, parent, limit - 1)
-    one_more_amount(amounts, links.children, limit - 1)
-  }
+  if limit > 0 { one_more_parent(shape, amounts, parent, limit - 1) }
 }
 
 proof fn no_parents_or_all(shape: Shape, amounts: [Int], limit: Int) {

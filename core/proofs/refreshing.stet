@@ -144,7 +144,6 @@ proof fn whole_outline_looks_alike<Id: Key + Ordered + Copy + Owned>(
   } by {
     parent_by_id(original, id)
     children_by_id(original, id)
-    children_by_id(tree, id)
   }
 }
 
@@ -175,9 +174,6 @@ proof fn kept_node_is_included_alike<Id: Key + Ordered + Copy + Owned>(
   claim tree.is_included_by(id, description) == before.is_included_by(id, description)
 
   included_by_id(before, id, description)
-  included_by_id(tree, id, description)
-  parent_by_id(before, id)
-  parent_by_id(tree, id)
   if before.parent_of(id) is some(parent) {
     kept_node_is_included_alike(before, tree, description, parent)
   }
@@ -205,12 +201,10 @@ pub proof fn Tree.refresh_follows_description(
   prove every id: Id {
     if @is_leaf(id) { @is_included_by(id, description) == (@shown(id) == :checked) }
   } by {
-    children_by_id(self, id)
     children_by_id(before, id)
     if not before.has(id) {
       included_by_id(self, id, description)
     } else if parent != id {
-      state_by_id(before, id, :checked)
       if parent is some(top) {
         before.selection.shape.only_leaf_is_within_leaf(before.rank(top), before.rank(id))
       }

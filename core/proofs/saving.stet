@@ -34,8 +34,6 @@ proof fn outlined_by_number<Id: Key + Ordered + Copy + Owned>(
   } else {
     not tree.is_open(node, opened) and tree.selection.states[node] != :checked
   }
-
-  if tree.ids.id_at(node) is some(id) { parent_by_id(tree, id) }
 }
 
 proof fn one_more_branch<Id: Key + Ordered + Copy + Owned>(
@@ -56,15 +54,6 @@ proof fn one_more_branch<Id: Key + Ordered + Copy + Owned>(
   }
 
   claim tree.has_loaded(saved, at + 1)
-
-  prove every id: Id {
-    saved.lists(id, at + 1) == (saved.lists(id, at) or branch.children.has(id))
-  }
-
-  prove every id: Id {
-    saved.fills(id, at + 1)
-      == (saved.fills(id, at) or (id == branch.parent and branch.children.size > 0))
-  }
 }
 
 proof fn one_more_check<Id: Key + Ordered + Copy + Owned>(
@@ -85,10 +74,6 @@ proof fn same_nodes_of<Id: Key + Ordered + Copy + Owned>(
 ) {
   require loaded.has_nodes_of(saved), tree.has_same_nodes(loaded)
   claim tree.has_nodes_of(saved)
-
-  prove every id: Id {
-    tree.child_list(id) == loaded.child_list(id) and tree.has(id) == loaded.has(id)
-  }
 }
 
 // If only leaves were named, then just those are checked.
@@ -96,7 +81,6 @@ proof fn checked_leaves<Id: Key + Ordered + Copy + Owned>(tree: Tree<Id>, checke
   require tree.has_checked(checked), tree.is_leaf(id), every top in checked { tree.is_leaf(top) }
   claim tree.shown(id) == State.of(checked.has(id))
 
-  state_by_id(tree, id, :checked)
   prove every top in checked { tree.is_within(id, top) == (id == top) } by {
     tree.selection.shape.only_leaf_is_within_leaf(tree.rank(id), tree.rank(top))
   }
@@ -107,13 +91,9 @@ proof fn built_shows_saved<Id: Key + Ordered + Copy + Owned>(saved: Saved<Id>, t
   require tree.has_mixed_parents(saved, saved.branches.size)
   claim every id: Id { tree.shown(id) == saved.shown(id) }
 
-  prove every top in saved.checked { tree.is_leaf(top) } by {
-    leaves_by_id(tree, top, :checked)
-    children_by_id(tree, top)
-  }
+  prove every top in saved.checked { tree.is_leaf(top) } by { leaves_by_id(tree, top, :checked) }
 
   prove every id: Id { tree.shown(id) == saved.shown(id) } by {
-    children_by_id(tree, id)
     if tree.is_leaf(id) { checked_leaves(tree, saved.checked, id) }
   }
 }
@@ -139,14 +119,12 @@ proof fn listed_in_outline<Id: Key + Ordered + Copy + Owned>(
     == (original.is_outlined(id, opened)
       and if original.parent_of(id) is some(parent) { original.rank(parent) < limit })
 
-  roots_by_id(original)
   prove every at, branch in saved.branches {
     (at < count) == (original.rank(branch.parent) < limit)
       and branch.children.size > 0
       and branch.children.has(id) == (original.parent_of(id) == branch.parent)
   } by {
     children_by_id(original, branch.parent)
-    state_by_id(original, branch.parent, :checked)
   }
 }
 
@@ -158,7 +136,6 @@ proof fn outline_is_tree<Id: Key + Ordered + Copy + Owned>(
   require original.has_outline(saved, opened)
   claim saved.is_tree()
 
-  roots_by_id(original)
   prove every at in 0..saved.branches.size { saved.can_load(at) } by {
     branch = saved.branches[at]
     listed_in_outline(original, saved, opened, branch.parent, at)
@@ -197,8 +174,6 @@ proof fn outline_has_same_parent<Id: Key + Ordered + Copy + Owned>(
   claim tree.parent_of(id) == original.parent_of(id)
 
   roots_by_id(original)
-  roots_by_id(tree)
-  parent_by_id(tree, id)
   if tree.parent_of(id) is some(parent) {
     children_by_id(original, parent)
     children_by_id(tree, parent)
@@ -221,10 +196,7 @@ proof fn outline_has_same_state<Id: Key + Ordered + Copy + Owned>(
   claim tree.shown(id) == original.shown(id)
 
   if not tree.is_leaf(id) {
-    children_by_id(tree, id)
-    children_by_id(original, id)
     prove every child in tree.child_list(id) { tree.shown(child) == original.shown(child) } by {
-      parent_by_id(tree, child)
       outline_has_same_state(original, tree, opened, child)
     }
 
@@ -261,7 +233,6 @@ proof fn built_is_outline<Id: Key + Ordered + Copy + Owned>(
     if tree.is_leaf(id) { tree.shown(id) == original.shown(id) }
   } by {
     checked_leaves(tree, saved.checked, id)
-    state_by_id(original, id, :checked)
   }
 
   prove every id: Id {
@@ -286,8 +257,6 @@ proof fn saved_parents_are_mixed<Id: Key + Ordered + Copy + Owned>(
     branch.children.size > 0 and tree.shown(branch.parent) == :mixed
   } by {
     parent_by_id(original, branch.parent)
-    children_by_id(original, branch.parent)
-    state_by_id(original, branch.parent, :checked)
   }
 }
 
@@ -305,12 +274,8 @@ proof fn reopened_votes_alike<Id: Key + Ordered + Copy + Owned>(
   claim fewest.vote(margin) == fewest.vote(original_margin)
   claim tree.shown(id) != :mixed or margin == original_margin
 
-  fewest.margin_follows_state(tree.selection, tree.rank(id))
   fewest.margin_follows_state(original.selection, original.rank(id))
   if tree.shown(id) == :mixed {
-    state_by_id(tree, id, :checked)
-    state_by_id(original, id, :checked)
-    children_by_id(tree, id)
     votes = fewest.child_votes(tree.selection, tree.rank(id))
     original_votes = fewest.child_votes(original.selection, original.rank(id))
     votes_by_id(tree, id)

@@ -69,13 +69,6 @@ spec fn reaches_down(shape: Shape, states: [State]) -> Bool {
   }
 }
 
-proof fn same_count(states: [State], others: [State], nodes: [Size], state: State) {
-  require every node in nodes { states.get(node) == others.get(node) }
-  claim count_showing(states, nodes, state) == count_showing(others, nodes, state)
-
-  count_same(nodes, node => states.get(node) == state, node => others.get(node) == state)
-}
-
 // A tally stays right if its node has the same children, in the same states.
 proof fn kept_tallies(earlier: Shape, before: [State], shape: Shape, states: [State]) {
   claim every node in 0..min(earlier.nodes.size, shape.nodes.size) {
@@ -83,13 +76,6 @@ proof fn kept_tallies(earlier: Shape, before: [State], shape: Shape, states: [St
     if children == earlier.nodes[node].children
         and every child in children { states.get(child) == before.get(child) } {
       has_same_counts(states, children, before, earlier.nodes[node].children)
-    }
-  } by {
-    children = shape.nodes[node].children
-    if every child in children { states.get(child) == before.get(child) } {
-      same_count(states, before, children, :unchecked)
-      same_count(states, before, children, :mixed)
-      same_count(states, before, children, :checked)
     }
   }
 }
@@ -115,11 +101,6 @@ proof fn count_with_one_changed(
   require nodes.all_distinct(each => each), nodes.has(node), node < states.size
   claim count_showing(states, nodes, state) - Int(states[node] == state)
     == count_showing(states.with_item_at(node, was), nodes, state) - Int(was == state)
-
-  stale = states.with_item_at(node, was)
-  if nodes.find(node) is some(at) {
-    count_differs_at(nodes, at, each => states.get(each) == state, each => stale.get(each) == state)
-  }
 }
 
 // A child's change from `was` moves one count in its parent's tally, and no other.
@@ -144,9 +125,7 @@ proof fn one_child_changes(
   kept_tallies(shape, states.with_item_at(child, was), shape, states)
   if shape.nodes[child].parent is some(parent) {
     siblings = shape.nodes[parent].children
-    count_with_one_changed(states, siblings, child, was, :unchecked)
-    count_with_one_changed(states, siblings, child, was, :mixed)
-    count_with_one_changed(states, siblings, child, was, :checked)
+    count_with_one_changed(states, siblings, child, was, :unchecked)  // The other two are alike.
   }
 }
 
@@ -250,8 +229,6 @@ proof fn has_other_leaf(selection: Selection, node: Int, state: State) {
       has_other_leaf(selection, child, state)
       prove every leaf in 0..shape.size() {
         if shape.is_within(leaf, child) { shape.is_within(leaf, node) }
-      } by {
-        shape.within_child_is_within_parent(leaf, child, node)
       }
     }
   }

@@ -25,7 +25,6 @@ proof fn has_every_mark<Id: Key + Ordered + Copy + Owned>(
 
   marks = tree.marks_by_node(description)
   marked = range_list(0, marks.size).filter(node => marks[node] is not none)
-  prove marked.size == mark_count(marks)
   pigeonhole(marked, node => tree.ids.id_at(node), description.keys().map(id => some(id)))
 }
 
@@ -53,7 +52,6 @@ pub proof fn Tree.description_decides_states(self, other: Tree<Id>, description:
 
   described_by_id(self, description)
   described_by_id(other, description)
-  prove @marks_by_node(description) == other.marks_by_node(description)
   prove every node in 0..@ids.size() {
     @selection.states[node] == other.selection.states[node]
   } by {
@@ -92,10 +90,6 @@ proof fn parent_by_id<Id: Key + Ordered + Copy + Owned>(tree: Tree<Id>, id: Id) 
   claim if tree.parent_of(id) is some(parent) {
     tree.shown(parent) == :mixed or tree.shown(parent) == tree.shown(id)
   }
-
-  if tree.parent_of(id) is some(parent) and tree.shown(parent) is some(state) and state != :mixed {
-    tree.selection.shows_its_children(tree.rank(parent), state)
-  }
 }
 
 proof fn state_by_id<Id: Key + Ordered + Copy + Owned>(tree: Tree<Id>, id: Id, state: State) {
@@ -108,12 +102,7 @@ proof fn state_by_id<Id: Key + Ordered + Copy + Owned>(tree: Tree<Id>, id: Id, s
   }
 
   node = tree.rank(id)
-  if not tree.is_leaf(id) {
-    tree.selection.shows_its_children(node, state)
-    prove every at, child in tree.selection.shape.nodes[node].children {
-      tree.shown(tree.child_list(id)[at]) == tree.selection.states[child]
-    }
-  }
+  if not tree.is_leaf(id) { tree.selection.shows_its_children(node, state) }
 }
 
 proof fn included_by_id<Id: Key + Ordered + Copy + Owned>(
