@@ -173,10 +173,12 @@ fn try_watching_a_folder(shape: Shape) {
   tree.check(folder)
   tree.load(folder, files)
   description = tree.describe()
-  run_stage("replace a file", node_count + 100_000, at => {
-    files[at % 10] = -11 - at
-    tree.refresh(folder, files)
-  })
+  for round in 0..11 {
+    run_stage("replace a file 100,000 times", 100_000, at => {
+      files[at % 10] = -11 - round * 100_000 - at
+      tree.refresh(folder, files)
+    })
+  }
 
   ensure(count_nodes(tree) == node_count + 10, "it has as many nodes as before")
   ensure(tree.describe() == description, "it has the same description")

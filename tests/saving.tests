@@ -72,6 +72,18 @@ test "saved data with a box that would lie is refused" {
   expect reopen([1], [(1, []), (1, [2, 3])], [2]) fails :wrong_state(1)
 }
 
+test "a file that's cut short or lacks a part isn't read as a smaller tree" {
+  text = json.encode(homes().save())
+  for size in 0..text.size { expect json.try_decode<Saved<Text>>(text[..size]) is none }
+  expect json.try_decode<Saved<Text>>(`{"roots":["etc"],"branches":[]}`) is none
+  expect json.try_decode<Saved<Text>>(`{"roots":["etc"],"branches":[],"checked":null}`) is none
+
+  encoded = bytes.encode(homes().save())
+  for size in 0..encoded.size {
+    expect bytes.try_decode<Saved<Text>>(encoded[..size]) is none
+  }
+}
+
 // Ids are few, so that they collide.
 type Few = Int where 0 <= it <= 5
 
