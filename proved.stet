@@ -1,7 +1,8 @@
 // This file is only here for its proofs. The package's users can't import it.
 
-// This covers tristate.stet too. If the line were there, every user's release would have to prove
-// the package's claims again for their ids, whether or not they'd asked for that.
+// This covers tristate.stet and core/numbering.stet too. If the line were there, every user's
+// release would have to prove the package's claims again for their ids, whether or not they'd asked
+// for that.
 must not panic
 
 import ./tristate { Description, Tree }

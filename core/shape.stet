@@ -1,7 +1,8 @@
 // The links of a forest, whose nodes are numbered in the order that they arrived.
 //
-// A parent always has a lower number than its children. So a forward loop goes from the roots down,
-// a reverse loop goes from the leaves up, and no depth of tree can overflow the stack.
+// A parent always has a lower number than its children, though siblings may be in any order. So a
+// forward loop goes from the roots down, a reverse loop goes from the leaves up, and no depth of
+// tree can overflow the stack.
 
 must only panic explicitly
 
