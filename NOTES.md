@@ -1,10 +1,13 @@
 # Notes
 
 ## Open questions
-None.
+The ticket on moving leaves three cases open.
+1. **Should a node be movable under a leaf that shows something else?** It's refused for now. The leaf would have to show its one new child, so the move would check or clear it, against rule 17. A leaf may also stand for children that haven't loaded, as it often does after reopening, and they'd all join or leave the report with it. The cost is that a region that's really empty has to be prepared first, as README.md says.
+2. **What should a mixed node show once its only child has moved away?** A leaf can't be mixed, so it's unchecked for now. A refresh goes by the description there, but that takes as long as describing, and could check a node that nobody chose.
+3. **Is it right to refuse a move under the node itself, or under anything beneath it?** It's refused for now, since those nodes would drop out of the tree that's drawn, against rule 9.
 
 ## Rules that must always hold
-1. A box never lies about what's beneath it, whatever has been refreshed or reopened. It's checked exactly when all its leaves are, and mixed exactly when only some are.
+1. A box never lies about what's beneath it, whatever has been refreshed, moved or reopened. It's checked exactly when all its leaves are, and mixed exactly when only some are.
 2. Checking or clearing a node reaches everything beneath it, and no other leaf.
 3. Loading never changes what an existing node shows, and arriving children show what their parent did.
 4. An exported description includes every leaf that I checked and no other, and applying it to the same tree brings my selection back.
@@ -12,16 +15,20 @@ None.
 6. A call that's refused changes nothing.
 7. Describing, saving and reopening take time roughly linear in the loaded tree, however deep or wide that is.
 8. A click doesn't slow down with the parts of the tree that it leaves alone, whether they're above it, beside it or deep beneath it.
-9. The tree that I draw from `roots` and `children` is the one that I last loaded, refreshed or reopened, whole and in order.
+9. The tree that I draw from `roots` and `children` is the one that I last loaded, refreshed or reopened, with the moves that I've made since, whole and in order.
 10. Adding the package doesn't stop my program from being released, even if it says `must not panic` or `must terminate`.
 11. After a refresh, a leaf is checked exactly when the description exported just before would include it. What I see is what my backup would have taken.
 12. A reopened tree shows each of its boxes as it was saved, and exports the same description.
 13. Saved data that can't be a tree is refused, and never panics.
 14. Averaged over many calls, a refresh takes time only for the two lists, the nodes that leave and the boxes that change. One that adds to a mixed node, or empties a mixed node, may take as long as describing.
 15. Nodes that have left don't go on costing time or memory.
+16. A node that I move, and everything beneath it, shows what it showed before.
+17. A move doesn't check or clear any other leaf.
+18. Moving an account between two small regions stays quick in a large tree.
 
 ## Other rules
 - Loading an empty list of children leaves the node a leaf, and it can be loaded again.
-- A node can't be moved. To put its id under another parent, refresh the old parent first. It then arrives as a new leaf.
+- A node that's moved goes last in its new list, even if it was in that list already.
+- A move that names two unknown nodes reports the one that was to move.
 - Each refresh goes by the description just before it. Nodes that leave can move the marks, so the order in which two folders are refreshed can decide whether a new file is checked.
 - `apply` accepts marks that are redundant, and doesn't remember them. A parent shows its leaves, whatever its own mark was.
