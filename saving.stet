@@ -113,9 +113,8 @@ fn Tree.outline(self, opened: Opened) -> Saved<Id> {
   claim @has_outline(result, opened)
 
   var branches = List<Branch<Id>>(), checked = List<Id>()
-  for node, links in @selection.shape.nodes {
-    invariant @are_branches(branches, opened, node) and @are_checked(checked, opened, node)
-
+  for node in @selection.shape.top_down() {
+    links = @selection.shape.nodes[node]
     proof outlined_by_number(self, node, opened)
     if links.parent is some(parent) and not @is_open(parent, opened) { continue }
     if @is_open(node, opened) {

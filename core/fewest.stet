@@ -19,16 +19,17 @@ pub fn fewest_marks(selection: Selection) -> List<Mark?> {
     if describes(selection, rival) { mark_count(result) <= mark_count(rival) }
   }
 
-  margins = count_votes(selection)
-  var marks = List<Mark?>(), included = List<Bool>()
-  for node, links in selection.shape.nodes {
+  order = selection.shape.top_down()
+  margins = count_votes(selection, order)
+  var marks = List<Mark?>.filled(margins.size, none), included = List.filled(margins.size, false)
+  for at, node in order {
     // Parents come first, so what a node inherits has been decided when its turn comes.
-    invariant every done in 0..node { is_chosen(selection, margins, marks, included, done) }
+    invariant every done in order[..at] { is_chosen(selection, margins, marks, included, done) }
 
-    inherited = links.parent is some(parent) and included[parent]
+    inherited = selection.shape.nodes[node].parent is some(parent) and included[parent]
     includes_node = should_include(selection.states[node], margins[node], inherited)
-    included.push(includes_node)
-    marks.push(if includes_node == inherited { none } else { Mark.of(includes_node) })
+    included[node] = includes_node
+    marks[node] = if includes_node == inherited { none } else { Mark.of(includes_node) }
   }
 
   proof chosen_marks_describe(selection, margins, marks, included)
@@ -79,7 +80,7 @@ pub spec fn picked_mark(selection: Selection, node: Int) -> Mark? {
 
 // Whether the nearest of those marks at or above a node is an include.
 pub spec fn is_picked(selection: Selection, node: Int) -> Bool {
-  decreases max(node, 0)
+  decreases selection.shape.depth(node)
 
   links = selection.shape.nodes.get(node) else return false
   inherited = links.parent is some(parent) and is_picked(selection, parent)
@@ -98,7 +99,7 @@ pub spec fn margin_of(selection: Selection, node: Int) -> Int {
 
 // A leaf's margin, or the total of the votes of a node's first `count` children.
 spec fn margin_so_far(selection: Selection, node: Int, count: Int) -> Int {
-  decreases (max(selection.shape.nodes.size - node, 0), max(count, 0))
+  decreases (selection.shape.nodes.size - selection.shape.depth(node), max(count, 0))
 
   links = selection.shape.nodes.get(node) else return 0
   if links.children.size == 0 {
@@ -112,13 +113,15 @@ spec fn margin_so_far(selection: Selection, node: Int, count: Int) -> Int {
 
 // Returns each node's margin, which is its children's votes to include less their votes to exclude.
 // The node's own vote is that margin's sign. A leaf votes for its state.
-fn count_votes(selection: Selection) -> List<Int> {
+fn count_votes(selection: Selection, order: [Size]) -> List<Int> {
+  proved require selection.shape.is_top_down(order)
+
   claim are_margins(selection, result)
 
   var margins = List.filled(selection.shape.size(), 0)
-  for node in reverse 0..margins.size {
+  for at, node in reverse order {
     // Children come first here, so their votes are final when their parent counts them.
-    invariant every done in node..margins.size { has_margin(selection, margins, done) }
+    invariant every done in order[at..] { has_margin(selection, margins, done) }
 
     margins[node] = if selection.shape.is_leaf(node) {
       if selection.states[node] == :checked { 1 } else { -1 }

@@ -20,13 +20,14 @@ pub fn included_nodes(shape: Shape, marks: [Mark?]) -> List<Bool> {
   claim result.size == shape.size()
   claim every node in 0..shape.size() { result[node] == is_included(shape, marks, node) }
 
-  var included = List<Bool>()
-  for node, links in shape.nodes {
+  var included = List.filled(shape.size(), false)
+  order = shape.top_down()
+  for at, node in order {
     // Parents come first, so each node can look its parent up.
-    invariant every done in 0..node { included[done] == is_included(shape, marks, done) }
+    invariant every done in order[..at] { included[done] == is_included(shape, marks, done) }
 
-    inherited = links.parent is some(parent) and included[parent]
-    included.push(if marks[node] is some(mark) { mark == :include } else { inherited })
+    inherited = shape.nodes[node].parent is some(parent) and included[parent]
+    included[node] = if marks[node] is some(mark) { mark == :include } else { inherited }
   }
 
   included
@@ -34,7 +35,7 @@ pub fn included_nodes(shape: Shape, marks: [Mark?]) -> List<Bool> {
 
 // Whether the nearest mark at or above a node is an include.
 pub spec fn is_included(shape: Shape, marks: [Mark?], node: Int) -> Bool {
-  decreases max(node, 0)
+  decreases shape.depth(node)
 
   links = shape.nodes.get(node) else return false
   if node < marks.size and marks[node] is some(mark) { return mark == :include }

@@ -195,13 +195,14 @@ pub fn Selection.set_leaves(edit self, is_checked: [Bool]) {
     if @shape.is_leaf(leaf) { @states[leaf] == State.of(is_checked[leaf]) }
   }
 
-  for node in reverse 0..@shape.size() {
-    invariant every done in node..@shape.size() {
+  order = @shape.top_down()
+  for at, node in reverse order {
+    invariant every done in order[at..] {
       is_tally_of_children(@shape, @states, done, @tallies[done])
     }
 
     // Children come first here, so their states are final when their parent counts them.
-    invariant every done in node..@shape.size() {
+    invariant every done in order[at..] {
       if @shape.is_leaf(done) {
         @states[done] == State.of(is_checked[done])
       } else {
@@ -333,7 +334,7 @@ fn update_ancestors(
     invariant shape.is_within(node, child) and states_follow_tallies(shape, states, tallies)
     invariant tallies_are_right(shape, states.with_item_at(child, child_was), tallies)
 
-    decreases child
+    decreases shape.depth(child)
 
     proof shape.within_child_is_within_parent(node, child, parent)
     proof one_child_changes(shape, states, tallies, child, child_was)

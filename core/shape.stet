@@ -1,22 +1,29 @@
 // The links of a forest, whose nodes are numbered in the order that they arrived.
 //
-// A parent always has a lower number than its children, though siblings may be in any order. So a
-// forward loop goes from the roots down, a reverse loop goes from the leaves up, and no depth of
-// tree can overflow the stack.
+// A node's number says nothing about its place. A forward loop over `top_down` goes from the roots
+// down, and a reverse loop goes from the leaves up, so no depth of tree can overflow the stack.
 
 must only panic explicitly
 
 pub data Links { parent: Size?, children: List<Size> = [] }
 
-pub type Shape { pub readonly nodes: List<Links> }
+pub type Shape {
+  pub readonly nodes: List<Links>,
+  // This saves `top_down` a pass over the links, for as long as parents have the lower numbers.
+  is_numbered_top_down: Bool = true,
+}
   // The links up agree with the links down.
   claim every child, links in @nodes {
-    if links.parent is some(parent) { parent < child and @nodes[parent].children.has(child) }
+    if links.parent is some(parent) { parent < @nodes.size and @nodes[parent].children.has(child) }
   }
   claim every parent, links in @nodes {
     every child in links.children { child < @nodes.size and @nodes[child].parent == parent }
   }
   claim every links in @nodes { links.children.all_distinct(child => child) }
+  claim has_no_cycle(@nodes)
+  claim every child, links in @nodes {
+    if @is_numbered_top_down and links.parent is some(parent) { parent < child }
+  }
 
 pub fn Shape.new(root_count: Size) -> Shape {
   claim result.size() == root_count
@@ -31,6 +38,36 @@ pub fn Shape.is_leaf(self, node: Size) -> Bool {
   require node < @nodes.size
 
   @nodes[node].children.is_empty()
+}
+
+// Returns every node, with parents before their children. That's the order of their numbers
+// wherever it can be, so a loop over it mostly goes straight through memory.
+pub fn Shape.top_down(self) -> List<Size> {
+  claim @is_top_down(result)
+
+  if @is_numbered_top_down { return List.filled_by(@nodes.size, node => node) }
+  var order = List<Size>(), waiting = List<Size>()
+  var is_placed = List.filled(@nodes.size, false)
+  order.reserve(@nodes.size)
+  for start in 0..@nodes.size {
+    if is_placed[start] { continue }
+    var top = start
+    while @nodes[top].parent is some(parent) and not is_placed[parent] {
+      decreases @depth(top)
+
+      waiting.push(top)
+      top = parent
+    }
+
+    is_placed[top] = true
+    order.push(top)
+    while waiting.pop() is some(node) {
+      is_placed[node] = true
+      order.push(node)
+    }
+  }
+
+  order
 }
 
 // Gives a leaf its children, which take the next `count` numbers.
@@ -59,13 +96,13 @@ pub fn Shape.accepts_children(self, parent: Size, children: [Size]) -> Bool {
   claim result == @can_adopt(parent, children)
 
   parent < @nodes.size and Set.of(children).size == children.size and children.all(child => {
-    parent < child < @nodes.size
-      and (@nodes[child].parent is none or @nodes[child].parent == parent)
+    links = @nodes.get(child) else return false
+    links.parent == parent or (child != parent and links.parent is none and @is_leaf(child))
   })
 }
 
-// Replaces a node's children with some of them and some later roots, and returns the list that it
-// had. A child that's left out becomes a root.
+// Replaces a node's children with some of them and some nodes that are alone, and returns the list
+// that it had. A child that's left out becomes a root.
 internal fn Shape.set_children(edit self, parent: Size, children: [Size]) -> List<Size> {
   proved require @can_adopt(parent, children)
 
@@ -91,6 +128,7 @@ internal fn Shape.set_children(edit self, parent: Size, children: [Size]) -> Lis
     }
 
     @nodes[child].parent = parent
+    if child < parent { @is_numbered_top_down = false }
   }
 
   earlier
@@ -129,14 +167,55 @@ internal fn Shape.erase_trees(edit self, roots: [Size]) -> List<Size> {
   erased
 }
 
+// Each node is one deeper than its parent, which can't be so all the way around a cycle.
+spec fn has_no_cycle(nodes: [Links]) -> Bool {
+  every child, links in nodes {
+    if links.parent is some(parent) { depth_in(nodes, child) == depth_in(nodes, parent) + 1 }
+  }
+}
+
+// How many nodes are above this one.
+pub spec fn Shape.depth(self, node: Int) -> Int { depth_in(@nodes, node) }
+
+spec fn depth_in(nodes: [Links], node: Int) -> Int {
+  opaque
+
+  claim 0 <= result <= nodes.size
+
+  steps_up(nodes, node, nodes.size)
+}
+
+// How many steps lead from a node up to its root, or `limit` if that's fewer.
+spec fn steps_up(nodes: [Links], node: Int, limit: Int) -> Int {
+  decreases max(limit, 0)
+  claim 0 <= result <= max(limit, 0)
+
+  if limit > 0 and 0 <= node < nodes.size and nodes[node].parent is some(parent) {
+    1 + steps_up(nodes, parent, limit - 1)
+  } else {
+    0
+  }
+}
+
+// Whether a list has each node once, and after its parent.
+pub spec fn Shape.is_top_down(self, order: [Size]) -> Bool {
+  @starts_top_down(order) and every node in 0..@nodes.size { order.has(node) }
+}
+
+pub spec fn Shape.starts_top_down(self, order: [Size]) -> Bool {
+  order.all_distinct(node => node) and every at, node in order {
+    node < @nodes.size and if @nodes[node].parent is some(parent) { order[..at].has(parent) }
+  }
+}
+
 pub spec fn Shape.is_alone(self, node: Int) -> Bool {
   0 <= node < @nodes.size and @nodes[node].parent is none and @nodes[node].children.size == 0
 }
 
 pub spec fn Shape.can_adopt(self, parent: Size, children: [Size]) -> Bool {
   parent < @nodes.size and children.all_distinct(child => child) and every child in children {
-    parent < child < @nodes.size
-      and (@nodes[child].parent is none or @nodes[child].parent == parent)
+    child < @nodes.size
+      and (@nodes[child].parent == parent or (child != parent and @is_alone(child)))
   }
 }
 
@@ -172,8 +251,8 @@ pub spec fn Shape.has_erased(self, earlier: Shape, erased: [Size]) -> Bool {
 
 // Whether a node is `top` itself, or is anywhere beneath it.
 pub spec fn Shape.is_within(self, node: Int, top: Int) -> Bool {
-  decreases max(node, 0)
-  claim if result { top <= node }
+  decreases @depth(node)
+  claim if result { node == top or @depth(top) < @depth(node) }
 
   node == top
     or (0 <= node < @nodes.size and @nodes[node].parent is some(parent) and @is_within(parent, top))
