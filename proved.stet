@@ -101,6 +101,7 @@ fn make_every_call<Id: Key + Ordered + Copy + Owned>(roots: [Id], parent: Id, ch
   restore(edit tree, original)
   tree.load(parent, children)
   _ = refresh_after_backup(edit tree, parent, children)
+  for child in children { tree.move(child, parent) }
   tree = save_and_reopen(tree)
   _ = (tree.has(parent), tree.roots(), tree.children(parent))
 }

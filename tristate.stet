@@ -4,7 +4,7 @@ pub module
 
 must terminate
 
-part refreshing, saving, core/proofs/refreshing, core/proofs/saving, core/proofs/tristate
+part moving, refreshing, saving, core/proofs/refreshing, core/proofs/saving, core/proofs/tristate
 
 import bytes { Bytes }
 import json { Json }

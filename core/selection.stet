@@ -126,6 +126,41 @@ pub fn Selection.set_children(
   earlier
 }
 
+// Makes a node the last child of a parent, or a root if there's none.
+// allow(slow-guard): the caller has just made the same climb.
+pub fn Selection.move(edit self, node: Size, parent: Size?) {
+  require @shape.accepts_move(node, parent)
+
+  if @shape.nodes[node].parent is some(from) { @detach(node, from) }
+  if parent is some(to) { @attach(node, to) }
+}
+
+// A parent that's left with no children keeps its box, except that a leaf can't be mixed.
+fn Selection.detach(edit self, child: Size, parent: Size) {
+  proved require child < @shape.nodes.size and @shape.nodes[child].parent == parent
+
+  was = @states[parent]
+  @shape.detach(child, parent)
+  @tallies[parent] = @tallies[parent].plus(@states[child], -1)
+  @states[parent] = if @shape.is_leaf(parent) {
+    State.of(was == :checked)
+  } else {
+    @tallies[parent].parent_state()
+  }
+
+  update_ancestors(@shape, edit @states, edit @tallies, parent, was)
+}
+
+fn Selection.attach(edit self, child: Size, parent: Size) {
+  proved require @shape.can_move(child, parent) and @shape.nodes[child].parent is none
+
+  was = @states[parent]
+  @shape.attach(child, parent)
+  @tallies[parent] = @tallies[parent].plus(@states[child], 1)
+  @states[parent] = @tallies[parent].parent_state()
+  update_ancestors(@shape, edit @states, edit @tallies, parent, was)
+}
+
 // Returns the nodes within these roots, and leaves each of them alone and unchecked. Such a node
 // needs no mark, so nothing else in core/ has to know that it's gone.
 // allow(slow-guard): the call goes through the same list anyway.

@@ -40,6 +40,23 @@ pub fn Shape.is_leaf(self, node: Size) -> Bool {
   @nodes[node].children.is_empty()
 }
 
+// Whether a node can go under this parent without making a cycle. The top level takes any node.
+pub fn Shape.accepts_move(self, node: Size, parent: Size?) -> Bool {
+  claim result == @can_move(node, parent)
+
+  if node >= @nodes.size { return false }
+  var above = parent else return true
+  if above >= @nodes.size { return false }
+  if @is_leaf(node) { return above != node }  // This saves climbing a deep tree.
+  while above != node {
+    decreases @depth(above)
+
+    above = @nodes[above].parent else return true
+  }
+
+  false
+}
+
 // Returns every node, with parents before their children. That's the order of their numbers
 // wherever it can be, so a loop over it mostly goes straight through memory.
 pub fn Shape.top_down(self) -> List<Size> {
@@ -134,6 +151,23 @@ internal fn Shape.set_children(edit self, parent: Size, children: [Size]) -> Lis
   earlier
 }
 
+// Takes a child out of its parent's list, which makes it a root.
+internal fn Shape.detach(edit self, child: Size, parent: Size) {
+  proved require child < @nodes.size and @nodes[child].parent == parent
+
+  @nodes[parent].children.retain(sibling => sibling != child)
+  @nodes[child].parent = none
+}
+
+// Makes a root the last child of a node that isn't within it.
+internal fn Shape.attach(edit self, child: Size, parent: Size) {
+  proved require @can_move(child, parent) and @nodes[child].parent is none
+
+  @nodes[parent].children.push(child)
+  @nodes[child].parent = parent
+  if child < parent { @is_numbered_top_down = false }
+}
+
 // Takes away every link within these roots, and returns all the nodes that were there.
 internal fn Shape.erase_trees(edit self, roots: [Size]) -> List<Size> {
   spec before = old self
@@ -217,6 +251,10 @@ pub spec fn Shape.can_adopt(self, parent: Size, children: [Size]) -> Bool {
     child < @nodes.size
       and (@nodes[child].parent == parent or (child != parent and @is_alone(child)))
   }
+}
+
+pub spec fn Shape.can_move(self, node: Size, parent: Size?) -> Bool {
+  node < @nodes.size and if parent is some(to) { to < @nodes.size and not @is_within(to, node) }
 }
 
 // Whether this is an earlier shape in which `parent` has had its children replaced.
