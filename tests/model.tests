@@ -1,7 +1,7 @@
 // Compares the package with a slow model that's written from the words of SPEC.md, and of
-// the ticket on refreshing and reopening.
+// the tickets on refreshing, reopening and moving.
 import random
-import tristate { Description, Mark, State, Tree }
+import tristate { Description, Mark, MoveProblem, State, Tree }
 
 // A node's id is its position in these lists. Only a leaf's entry in `is_checked` counts.
 data Model {
@@ -150,6 +150,23 @@ fn Model.refresh(edit self, parent: Int?, children: [Int]) {
   if children.is_empty() and parent is some(node) { @is_checked[node] = is_checked }
 }
 
+// Returns why the move is refused, if it is.
+fn Model.move(edit self, node: Int, parent: Int?) -> MoveProblem<Int>? {
+  if not @order.has(node) { return :unknown(node) }
+  if parent is some(to) {
+    if not @order.has(to) { return :unknown(to) }
+    if @is_at_or_beneath(to, node) { return :beneath_itself(node) }
+    if @is_leaf(to) and @state(to) != @state(node) { return :would_change_leaf(to) }
+  }
+
+  // This only counts if the old parent becomes a leaf.
+  if @parents[node] is some(from) { @is_checked[from] = @state(from) == :checked }
+  moving = @order.filter(other => @is_at_or_beneath(other, node))
+  @order = @order.filter(other => not moving.has(other)) + moving
+  @parents[node] = parent
+  none
+}
+
 fn expect_same_states(tree: Tree<Int>, model: Model) {
   for node in model.nodes() { expect tree.state(node) == model.state(node) }
 }
@@ -208,6 +225,21 @@ fn refresh_both(edit tree: Tree<Int>, edit model: Model, parent: Int?, children:
   }
 }
 
+fn move_both(edit tree: Tree<Int>, edit model: Model, node: Int, parent: Int?) {
+  before = copy model
+  if model.move(node, parent) is some(problem) {
+    expect tree.move(node, parent) fails refusal and refusal == problem
+    return
+  }
+
+  tree.move(node, parent)
+  for other in before.nodes() {
+    if before.is_leaf(other) or before.is_at_or_beneath(other, node) {
+      expect tree.state(other) == before.state(other)
+    }
+  }
+}
+
 fn expect_agreement(tree: Tree<Int>, model: Model) {
   expect_same_shape(tree, model)
   expect_same_states(tree, model)
@@ -218,7 +250,13 @@ fn expect_agreement(tree: Tree<Int>, model: Model) {
 type Count = Int where 0 <= it <= 4
 
 // A step's u8 picks one of the nodes so far.
-type Step = load(u8, Count) | check(u8) | clear(u8) | toggle(u8) | apply(List<(u8, Mark)>)
+type Step =
+  | load(u8, Count)
+  | check(u8)
+  | clear(u8)
+  | toggle(u8)
+  | apply(List<(u8, Mark)>)
+  | move(u8, u8?)
 
 test "the shape, the states and the description agree with the model after every step" (
   steps: List<Step>,
@@ -255,6 +293,9 @@ test "the shape, the states and the description agree with the model after every
         description = Map.of(picks, ((pick, mark)) => (Int(pick) % size, mark))
         tree.apply(description)
         model.apply(description)
+      }
+      :move(pick, to) => {
+        move_both(edit tree, edit model, Int(pick) % size, to.map(other => Int(other) % size))
       }
     }
 
@@ -305,7 +346,7 @@ fn random_listing(edit rng: random.Rng, model: Model, parent: Int?) -> List<Int>
   ids
 }
 
-test "a forest agrees with the model as it's refreshed, clicked and reopened" (seed: u64) {
+test "a forest agrees with the model as it's refreshed, clicked, moved and reopened" (seed: u64) {
   set_time_limit(120s)
   var rng = random.new(seed)
   var model = random_forest(edit rng)
@@ -315,6 +356,15 @@ test "a forest agrees with the model as it's refreshed, clicked and reopened" (s
       node = copy rng.choice(model.nodes()) else break
       tree.toggle(node)
       model.set(node, model.state(node) != :checked)
+    }
+
+    // Now and then these ids have left, or were never there.
+    for _ in 0..rng.below(4) {
+      ids = model.nodes() + [rng.below(60)]
+      to = if rng.below(8) == 0 { none } else { some(ids[rng.below(ids.size)]) }
+      move_both(edit tree, edit model, ids[rng.below(ids.size)], to)
+      expect_same_shape(tree, model)
+      expect_same_states(tree, model)
     }
 
     // Refreshing a random node's parent favors those with children, and reaches the top level.
@@ -414,6 +464,30 @@ test "no description of a forest of up to six nodes is smaller than the one expo
       exported = tree.describe()
       expect exported.size <= rival.size
       expect leaves.all(leaf => model.is_included(leaf, exported) == model.is_included(leaf, rival))
+    }
+  }
+}
+
+test "every move in a forest of up to five nodes agrees with the model, whatever is checked" {
+  set_time_limit(120s)
+  size = each(1..=5)
+  node = each(0..size)
+  destinations = List.filled_by(size, to => some(to)) + [none]
+  for parents in all_shapes(size) {
+    var model = Model.new(parents)
+    leaves = model.nodes().filter(id => model.is_leaf(id))
+    for selected in 0..1 << leaves.size {
+      var tree = model.empty_tree()
+      for at, leaf in leaves {
+        model.set(leaf, (selected >> at) % 2 == 1)
+        if model.is_checked[leaf] { tree.check(leaf) }
+      }
+
+      for to in destinations {
+        var moved = copy tree, moved_model = copy model
+        move_both(edit moved, edit moved_model, node, to)
+        expect_agreement(moved, moved_model)
+      }
     }
   }
 }
