@@ -129,7 +129,7 @@ fn try_refreshing(edit tree: Tree<Int>, description: Description<Int>) {
   })
 
   ensure(tree.describe() == description, "the order doesn't change the description")
-  run_stage("remove all but the root", 1, _ => tree.refresh(id_of(0), []))
+  run_stage("remove all but the root", 1, _ => tree.refresh(tree.roots()[0], []))
   run_stage("describe what's left", node_count, _ => { _ = tree.describe() })
 }
 
@@ -203,10 +203,63 @@ fn try_deleting_from_mixed_nodes() {
   run_stage("add to a mixed node", 1, _ => tree.refresh(id_of(0), [id_of(2), -1]))
 }
 
+// Two regions far apart have ten accounts each, and five of those are checked.
+fn try_reassigning_an_account(shape: Shape) {
+  Console.print("{shape.name}, with two regions of ten accounts")
+  var tree = load_tree(shape)
+  first = id_of(node_count - 1)
+  second = id_of(node_count / 2 + 1)
+  tree.load(first, List.filled_by(10, n => -1 - n))
+  tree.load(second, List.filled_by(10, n => -11 - n))
+  for n in 0..10 { tree.check(-1 - 2 * n) }
+  description = tree.describe()
+  run_stage("move an account and move it back", 100_000, _ => {
+    tree.move(-1, second)
+    ensure(tree.children(second).last() == -1 and tree.state(-1) == :checked, "it has moved")
+    tree.move(-1, first)
+  })
+
+  // This one has 30,000 nodes beneath it, or nearly all of them, and a move mustn't visit those.
+  run_stage("move a large branch and move it back", 100_000, _ => {
+    tree.move(id_of(2), none)
+    tree.move(id_of(2), id_of(0))
+  })
+
+  ensure(count_nodes(tree) == node_count + 20, "it has as many nodes as before")
+  ensure(tree.describe() == description, "it has the same description")
+}
+
+// Afterward, each node's parent is one that was loaded after it.
+fn try_turning_a_chain_over() {
+  Console.print("chain, turned upside down")
+  var tree = load_tree(:chain)
+  top = id_of(node_count - 1)
+  tree.move(top, none)
+  run_stage("move each node under its old child", node_count - 1, at => {
+    node = node_count - 2 - at
+    tree.move(id_of(node), id_of(node + 1))
+  })
+
+  tree.load(id_of(0), [-1, -2])
+  run_stage("refuse a cycle", 1, _ => {
+    tree.move(top, -1) catch :beneath_itself(_) { return }
+    ensure(false, "it's refused")
+  })
+
+  description: Description<Int> = Map.of_pairs([(-1, Mark.include)])
+  run_stage("apply", 1, _ => tree.apply(description))
+  run_stage("describe", 1, _ => ensure(tree.describe() == description, "it's as applied"))
+  ensure(tree.roots() == [top] and tree.state(top) == :mixed, "the last node is on top")
+  try_reopening(tree, description)
+  try_refreshing(edit tree, description)
+}
+
 fn main() {
   for shape in Shape.all { try_shape(shape) }
   try_clicks_above_a_large_subtree()
   try_clicks_among_many_siblings()
   for shape in [Shape.bushy, Shape.comb] { try_watching_a_folder(shape) }
   try_deleting_from_mixed_nodes()
+  for shape in [Shape.bushy, Shape.comb] { try_reassigning_an_account(shape) }
+  try_turning_a_chain_over()
 }
