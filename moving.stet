@@ -20,6 +20,22 @@ MoveProblem<Id: Shown> is Shown {
 // everything beneath it. If its old parent was mixed and has no other child, that becomes
 // unchecked.
 pub fn Tree.move(edit self, id: Id, parent: Id?) fails MoveProblem<Id> {
+  spec before = old self
+
+  claim succeeds == (before.move_problem(id, parent) is none)
+  claim if fails { fails problem and before.move_problem(id, parent) == problem }
+  claim if succeeds { @is_move_of(before, id, parent) } else { identical(self, before) }
+  claim @vacancies() == before.vacancies()
+
+  // What moves shows what it did, and so does every leaf, even one that becomes the new parent.
+  claim every other: Id {
+    if before.is_within(other, id) or before.is_leaf(other) { @shown(other) == before.shown(other) }
+  }
+
+  claim if succeeds and before.parent_of(id) is some(from) and @is_leaf(from) {
+    @shown(from) == State.of(before.shown(from) == :checked)
+  }
+
   node = @ids.number_of(id) else fail :unknown(id)
   var destination: Size? = none
   if parent is some(parent_id) {
@@ -37,4 +53,26 @@ pub fn Tree.move(edit self, id: Id, parent: Id?) fails MoveProblem<Id> {
   if @selection.shape.nodes[node].parent is none { @root_nodes.retain(root => root != node) }
   if destination is none { @root_nodes.push(node) }
   @selection.move(node, destination)
+  proof moved_by_id(before, self, id, parent, node, destination)
+}
+
+// The claims above are written in terms of these definitions.
+
+pub spec fn Tree.move_problem(self, id: Id, parent: Id?) -> MoveProblem<Id>? {
+  if not @has(id) { return :unknown(id) }
+  to = try parent
+  if not @has(to) { return :unknown(to) }
+  if @is_within(to, id) { return :beneath_itself(id) }
+  if @is_leaf(to) and @shown(to) != @shown(id) { return :would_change_leaf(to) }
+  none
+}
+
+// Whether this tree has an earlier one's nodes, parents and lists, except that one node has left
+// its list and gone last in its new parent's.
+pub spec fn Tree.is_move_of(self, before: Tree<Id>, id: Id, parent: Id?) -> Bool {
+  @root_list() == list_after_move(before.root_list(), id, parent is none) and every other: Id {
+    @has(other) == before.has(other)
+      and @parent_of(other) == (if other == id { parent } else { before.parent_of(other) })
+      and @child_list(other) == list_after_move(before.child_list(other), id, parent == other)
+  }
 }

@@ -105,7 +105,8 @@ fn Tree.replace_children(edit self, parent: Size?, children: [Id]) fails Problem
 
   erased = @selection.erase_trees(leaving)
   proof if parent is some(node) {
-    linked.trees_come_later(leaving, erased, node)
+    linked.adoption_keeps_ancestors(grown.shape, node, nodes)
+    linked.is_outside_trees(leaving, erased, node)
     grown.shape.same_ancestors(before.selection.shape, node)
   }
 

@@ -113,8 +113,12 @@ fn Tree.outline(self, opened: Opened) -> Saved<Id> {
   claim @has_outline(result, opened)
 
   var branches = List<Branch<Id>>(), checked = List<Id>()
-  for node in @selection.shape.top_down() {
+  order = @selection.shape.top_down()
+  for at, node in order {
+    invariant @has_outlined(branches, checked, opened, order[..at])
+
     links = @selection.shape.nodes[node]
+    proof one_more_outlined(self, branches, checked, opened, order, at)
     proof outlined_by_number(self, node, opened)
     if links.parent is some(parent) and not @is_open(parent, opened) { continue }
     if @is_open(node, opened) {
@@ -124,6 +128,7 @@ fn Tree.outline(self, opened: Opened) -> Saved<Id> {
     }
   }
 
+  proof all_are_outlined(self, branches, checked, opened, order)
   Saved { roots: @roots(), branches, checked }
 }
 
@@ -204,36 +209,36 @@ spec fn Tree.is_outline_of(self, original: Tree<Id>, opened: Opened) -> Bool {
 
 spec fn Tree.has_outline(self, saved: Saved<Id>, opened: Opened) -> Bool {
   saved.roots == @root_list()
-    and @are_branches(saved.branches, opened, @ids.size())
-    and @are_checked(saved.checked, opened, @ids.size())
-}
-
-// Whether these are the lists of the open nodes among the first `count`, in order.
-spec fn Tree.are_branches(self, branches: [Branch<Id>], opened: Opened, count: Int) -> Bool {
-  (every branch in branches {
-    @opens(branch.parent, opened)
-      and @rank(branch.parent) < count
-      and branch.children == @child_list(branch.parent)
-  })
-    and (every later, branch in branches {
-      every at in 0..later { @rank(branches[at].parent) < @rank(branch.parent) }
-    })
+    and @are_branches(saved.branches, opened)
+    and saved.checked.all_distinct(id => id)
     and every id: Id {
-      if @opens(id, opened) and @rank(id) < count {
-        any branch in branches { branch.parent == id }
-      }
+      has_branch(saved.branches, id, saved.branches.size) == @opens(id, opened)
+        and saved.checked.has(id) == @is_checked_leaf(id, opened)
     }
 }
 
-// Whether these are the outline's checked leaves, among the first `count` nodes.
-spec fn Tree.are_checked(self, checked: [Id], opened: Opened, count: Int) -> Bool {
-  checked.all_distinct(id => id) and every id: Id {
-    checked.has(id)
-      == (@is_outlined(id, opened)
-        and not @opens(id, opened)
-        and @shown(id) == :checked
-        and @rank(id) < count)
+// Whether these are the lists of different open nodes, each after the list that has its parent.
+spec fn Tree.are_branches(self, branches: [Branch<Id>], opened: Opened) -> Bool {
+  every at, branch in branches {
+    @opens(branch.parent, opened)
+      and branch.children == @child_list(branch.parent)
+      and not has_branch(branches, branch.parent, at)
+      and if @parent_of(branch.parent) is some(above) { has_branch(branches, above, at) }
   }
+}
+
+// Whether one of the first `count` branches is this node's.
+spec fn has_branch<Id: Key + Ordered + Copy + Owned>(
+  branches: [Branch<Id>],
+  id: Id,
+  count: Int,
+) -> Bool {
+  any at, branch in branches { at < count and branch.parent == id }
+}
+
+// Whether a node is one of the outline's leaves, and is checked.
+spec fn Tree.is_checked_leaf(self, id: Id, opened: Opened) -> Bool {
+  @is_outlined(id, opened) and not @opens(id, opened) and @shown(id) == :checked
 }
 
 // Whether no id has two places in the data, and every id that it refers to has one.

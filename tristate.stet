@@ -4,7 +4,13 @@ pub module
 
 must terminate
 
-part moving, refreshing, saving, core/proofs/refreshing, core/proofs/saving, core/proofs/tristate
+part moving
+part refreshing
+part saving
+part core/proofs/moving
+part core/proofs/refreshing
+part core/proofs/saving
+part core/proofs/tristate
 
 import bytes { Bytes }
 import json { Json }
@@ -12,6 +18,7 @@ import ./core/fewest { describes, fewest_marks, is_included_by_fewest, mark_coun
 import ./core/marks { included_nodes }
 import ./core/numbering { Numbering }
 import ./core/selection { Selection }
+import ./core/shape { list_after_move }
 
 // What a node's box shows: `:checked` if all its leaves are checked, `:unchecked` if none is, and
 // otherwise `:mixed`. A node whose children haven't loaded counts as a leaf.

@@ -26,6 +26,7 @@ pub fn fewest_marks(selection: Selection) -> List<Mark?> {
     // Parents come first, so what a node inherits has been decided when its turn comes.
     invariant every done in order[..at] { is_chosen(selection, margins, marks, included, done) }
 
+    proof selection.shape.place_in_order(order, at)
     inherited = selection.shape.nodes[node].parent is some(parent) and included[parent]
     includes_node = should_include(selection.states[node], margins[node], inherited)
     included[node] = includes_node
@@ -123,6 +124,7 @@ fn count_votes(selection: Selection, order: [Size]) -> List<Int> {
     // Children come first here, so their votes are final when their parent counts them.
     invariant every done in order[at..] { has_margin(selection, margins, done) }
 
+    proof selection.shape.place_in_order(order, at)
     margins[node] = if selection.shape.is_leaf(node) {
       if selection.states[node] == :checked { 1 } else { -1 }
     } else {

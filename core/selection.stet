@@ -2,7 +2,7 @@
 
 must only panic explicitly
 
-import ./shape { Shape }
+import ./shape { Shape, list_after_move }
 
 part proofs/selection
 
@@ -121,7 +121,7 @@ pub fn Selection.set_children(
   tally = Tally.count(@states, children)
   @tallies[parent] = tally
   @states[parent] = if children.is_empty() { State.of(is_checked) } else { tally.parent_state() }
-  proof @shape.same_ancestors(before.shape, parent)
+  proof @shape.adoption_keeps_ancestors(before.shape, parent, children)
   update_ancestors(@shape, edit @states, edit @tallies, parent, was)
   earlier
 }
@@ -129,18 +129,51 @@ pub fn Selection.set_children(
 // Makes a node the last child of a parent, or a root if there's none.
 // allow(slow-guard): the caller has just made the same climb.
 pub fn Selection.move(edit self, node: Size, parent: Size?) {
+  spec before = old self
+
   require @shape.accepts_move(node, parent)
 
+  claim @shape.has_moved(before.shape, node, parent)
+  claim every other in 0..@shape.size() {
+    if before.shape.is_within(other, node) { @states[other] == before.states[other] }
+  }
+
+  claim every leaf in 0..@shape.size() {
+    if before.shape.is_leaf(leaf) {
+      @states[leaf] == before.states[if parent == leaf { node } else { leaf }]
+    }
+  }
+
+  claim if before.shape.nodes[node].parent is some(from) and @shape.is_leaf(from) {
+    @states[from] == State.of(before.states[from] == :checked)
+  }
+
   if @shape.nodes[node].parent is some(from) { @detach(node, from) }
+  proof if parent is some(to) { before.shape.parent_stays_outside(@shape, node, to) }
   if parent is some(to) { @attach(node, to) }
 }
 
 // A parent that's left with no children keeps its box, except that a leaf can't be mixed.
 fn Selection.detach(edit self, child: Size, parent: Size) {
+  spec before = old self
+
   proved require child < @shape.nodes.size and @shape.nodes[child].parent == parent
+
+  claim @shape.has_moved(before.shape, child, none)
+  claim if @shape.is_leaf(parent) {
+    @states[parent] == State.of(before.states[parent] == :checked)
+  }
+
+  claim every node in 0..@shape.size() {
+    if before.shape.is_leaf(node) or not before.shape.is_within(parent, node) {
+      @states[node] == before.states[node]
+    }
+  }
 
   was = @states[parent]
   @shape.detach(child, parent)
+  proof moved_tallies(before.shape, @shape, @states, child, none)
+  proof @shape.same_ancestors(before.shape, parent)
   @tallies[parent] = @tallies[parent].plus(@states[child], -1)
   @states[parent] = if @shape.is_leaf(parent) {
     State.of(was == :checked)
@@ -152,10 +185,22 @@ fn Selection.detach(edit self, child: Size, parent: Size) {
 }
 
 fn Selection.attach(edit self, child: Size, parent: Size) {
+  spec before = old self
+
   proved require @shape.can_move(child, parent) and @shape.nodes[child].parent is none
+
+  claim @shape.has_moved(before.shape, child, parent)
+  claim if before.shape.is_leaf(parent) { @states[parent] == before.states[child] }
+  claim every node in 0..@shape.size() {
+    if node != parent and (before.shape.is_leaf(node) or not before.shape.is_within(parent, node)) {
+      @states[node] == before.states[node]
+    }
+  }
 
   was = @states[parent]
   @shape.attach(child, parent)
+  proof moved_tallies(before.shape, @shape, @states, child, parent)
+  proof @shape.same_ancestors(before.shape, parent)
   @tallies[parent] = @tallies[parent].plus(@states[child], 1)
   @states[parent] = @tallies[parent].parent_state()
   update_ancestors(@shape, edit @states, edit @tallies, parent, was)
@@ -245,6 +290,7 @@ pub fn Selection.set_leaves(edit self, is_checked: [Bool]) {
       }
     }
 
+    proof @shape.place_in_order(order, at)
     spec states_before = @states
     tally = Tally.count(@states, @shape.nodes[node].children)
     @tallies[node] = tally

@@ -5,6 +5,8 @@
 
 must only panic explicitly
 
+part proofs/shape
+
 pub data Links { parent: Size?, children: List<Size> = [] }
 
 pub type Shape {
@@ -47,8 +49,10 @@ pub fn Shape.accepts_move(self, node: Size, parent: Size?) -> Bool {
   if node >= @nodes.size { return false }
   var above = parent else return true
   if above >= @nodes.size { return false }
+  proof if @is_leaf(node) { @only_leaf_is_within_leaf(above, node) }
   if @is_leaf(node) { return above != node }  // This saves climbing a deep tree.
   while above != node {
+    invariant above < @nodes.size and @can_move(node, above) == @can_move(node, parent)
     decreases @depth(above)
 
     above = @nodes[above].parent else return true
@@ -67,9 +71,13 @@ pub fn Shape.top_down(self) -> List<Size> {
   var is_placed = List.filled(@nodes.size, false)
   order.reserve(@nodes.size)
   for start in 0..@nodes.size {
+    invariant @starts_top_down(order) and are_flags_of(order, is_placed) and waiting.size == 0
+    invariant every done in 0..start { is_placed[done] }
+
     if is_placed[start] { continue }
     var top = start
     while @nodes[top].parent is some(parent) and not is_placed[parent] {
+      invariant @is_climb(waiting + [top], start, is_placed)
       decreases @depth(top)
 
       waiting.push(top)
@@ -79,6 +87,15 @@ pub fn Shape.top_down(self) -> List<Size> {
     is_placed[top] = true
     order.push(top)
     while waiting.pop() is some(node) {
+      invariant @starts_top_down(order) and are_flags_of(order, is_placed)
+      invariant every done in 0..start { is_placed[done] }
+      invariant @is_climb(waiting, start, is_placed)
+      invariant if waiting.last() is some(last) {
+        @nodes[last].parent is some(parent) and is_placed[parent]
+      } else {
+        is_placed[start]
+      }
+
       is_placed[node] = true
       order.push(node)
     }
@@ -96,6 +113,10 @@ pub fn Shape.add_children(edit self, parent: Size, count: Size) {
   first = @nodes.size
   @nodes.grow_by(count, Links { parent })
   @nodes[parent].children = List.filled_by(count, offset => first + offset)
+
+  // The proof can do without this, but then takes a long search.
+  prove every child in first..first + count { @nodes[parent].children[child - first] == child }
+  proof leaves_make_no_cycle(old @nodes, @nodes)
 }
 
 // Adds leaves that have no parent, which take the next `count` numbers.
@@ -107,6 +128,7 @@ pub fn Shape.add_roots(edit self, count: Size) {
   claim every node in first..first + count { @is_alone(node) }
 
   @nodes.grow_by(count, Links { parent: none })
+  proof leaves_make_no_cycle(old @nodes, @nodes)
 }
 
 pub fn Shape.accepts_children(self, parent: Size, children: [Size]) -> Bool {
@@ -144,10 +166,15 @@ internal fn Shape.set_children(edit self, parent: Size, children: [Size]) -> Lis
           == if children[..at].has(node) { some(parent) } else { orphaned[node].parent }
     }
 
+    invariant if @is_numbered_top_down {
+      old @is_numbered_top_down and every done in children[..at] { parent < done }
+    }
+
     @nodes[child].parent = parent
     if child < parent { @is_numbered_top_down = false }
   }
 
+  proof leaves_make_no_cycle(old @nodes, @nodes)
   earlier
 }
 
@@ -155,17 +182,23 @@ internal fn Shape.set_children(edit self, parent: Size, children: [Size]) -> Lis
 internal fn Shape.detach(edit self, child: Size, parent: Size) {
   proved require child < @nodes.size and @nodes[child].parent == parent
 
+  claim @has_moved(old self, child, none)
+
   @nodes[parent].children.retain(sibling => sibling != child)
   @nodes[child].parent = none
+  proof leaves_make_no_cycle(old @nodes, @nodes)
 }
 
 // Makes a root the last child of a node that isn't within it.
 internal fn Shape.attach(edit self, child: Size, parent: Size) {
   proved require @can_move(child, parent) and @nodes[child].parent is none
 
+  claim @has_moved(old self, child, parent)
+
   @nodes[parent].children.push(child)
   @nodes[child].parent = parent
   if child < parent { @is_numbered_top_down = false }
+  proof attaching_makes_no_cycle(old self, @nodes, child, parent)
 }
 
 // Takes away every link within these roots, and returns all the nodes that were there.
@@ -198,6 +231,7 @@ internal fn Shape.erase_trees(edit self, roots: [Size]) -> List<Size> {
     erased.push(node)
   }
 
+  proof leaves_make_no_cycle(before.nodes, @nodes)
   erased
 }
 
@@ -257,6 +291,20 @@ pub spec fn Shape.can_move(self, node: Size, parent: Size?) -> Bool {
   node < @nodes.size and if parent is some(to) { to < @nodes.size and not @is_within(to, node) }
 }
 
+// Whether this is an earlier shape in which `node` has left its list, and gone last in `parent`'s.
+pub spec fn Shape.has_moved(self, earlier: Shape, node: Size, parent: Size?) -> Bool {
+  @nodes.size == earlier.nodes.size and every other, links in @nodes {
+    was = earlier.nodes[other]
+    links.parent == (if other == node { parent } else { was.parent })
+      and links.children == list_after_move(was.children, node, parent == other)
+  }
+}
+
+pub spec fn list_after_move<T: Exact>(list: [T], moved: T, is_destination: Bool) -> [T] {
+  others = list.filter(each => each != moved)
+  if is_destination { others + [moved] } else { others }
+}
+
 // Whether this is an earlier shape in which `parent` has had its children replaced.
 pub spec fn Shape.has_adopted(self, earlier: Shape, parent: Size, children: [Size]) -> Bool {
   @nodes.size == earlier.nodes.size and every node, links in @nodes {
@@ -307,36 +355,4 @@ pub spec fn Shape.extends(self, earlier: Shape, parent: Int, count: Int) -> Bool
     and (every offset, child in @nodes[parent].children { child == first + offset })
     and (every node in 0..first { node == parent or @nodes[node] == earlier.nodes[node] })
     and every child in first..first + count { @nodes[child].parent == parent and @is_leaf(child) }
-}
-
-// The other claims rely on is_leaf, so this says what it means in terms of parents alone.
-pub proof fn Shape.leaf_is_not_a_parent(self, node: Size) {
-  require node < @nodes.size
-  claim @is_leaf(node) == every links in @nodes { links.parent != node }
-}
-
-pub proof fn Shape.within_child_is_within_parent(self, node: Int, child: Int, parent: Int) {
-  require 0 <= child < @nodes.size, @nodes[child].parent == parent, @is_within(node, child)
-  claim @is_within(node, parent)
-}
-
-// What a node is within depends only on the parents of it and of the nodes before it.
-pub proof fn Shape.same_ancestors(self, other: Shape, node: Int) {
-  require 0 <= node < @nodes.size, node < other.nodes.size
-  require every earlier in 0..=node { @nodes[earlier].parent == other.nodes[earlier].parent }
-  decreases node
-
-  claim every top: Int { @is_within(node, top) == other.is_within(node, top) }
-
-  if @nodes[node].parent is some(parent) { @same_ancestors(other, parent) }
-}
-
-pub proof fn Shape.trees_come_later(self, roots: [Size], nodes: [Size], limit: Int) {
-  require @are_trees(roots, nodes), every root in roots { root > limit }
-  claim every node in 0..@nodes.size { node > limit or not nodes.has(node) }
-}
-
-pub proof fn Shape.only_leaf_is_within_leaf(self, node: Int, leaf: Int) {
-  require 0 <= leaf < @nodes.size, @nodes[leaf].children.size == 0
-  claim @is_within(node, leaf) == (node == leaf)
 }

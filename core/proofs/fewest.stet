@@ -43,7 +43,10 @@ spec fn is_chosen(
   node: Int,
 ) -> Bool {
   links = selection.shape.nodes.get(node) else return false
-  if node >= marks.size or node >= included.size or node >= margins.size { return false }
+  if node >= marks.size or included.size != selection.shape.size() or node >= margins.size {
+    return false
+  }
+
   inherited = links.parent is some(parent) and included[parent]
   included[node] == should_include(selection.states[node], margins[node], inherited)
     and marks[node]
@@ -65,7 +68,28 @@ proof fn chosen_marks_describe(
   require are_chosen(selection, margins, marks, included)
   claim describes(selection, marks)
 
-  prove every node in 0..marks.size { is_included(selection.shape, marks, node) == included[node] }
+  prove every node in 0..marks.size {
+    is_included(selection.shape, marks, node) == included[node]
+  } by {
+    chosen_marks_include(selection, margins, marks, included, node)
+  }
+}
+
+proof fn chosen_marks_include(
+  selection: Selection,
+  margins: [Int],
+  marks: [Mark?],
+  included: [Bool],
+  node: Int,
+) {
+  require are_chosen(selection, margins, marks, included), 0 <= node < marks.size
+  decreases selection.shape.depth(node)
+
+  claim is_included(selection.shape, marks, node) == included[node]
+
+  if selection.shape.nodes[node].parent is some(parent) {
+    chosen_marks_include(selection, margins, marks, included, parent)
+  }
 }
 
 // The votes of a node's children, in order.
@@ -94,7 +118,7 @@ proof fn margin_so_far_is_sum(selection: Selection, node: Int, count: Int) {
 
 proof fn counted_margin(selection: Selection, margins: [Int], node: Int) {
   require are_margins(selection, margins), 0 <= node < margins.size
-  decreases margins.size - node
+  decreases margins.size - selection.shape.depth(node)
 
   claim margins[node] == margin_of(selection, node)
 
@@ -116,7 +140,7 @@ proof fn chosen_is_picked(
 ) {
   require are_margins(selection, margins), are_chosen(selection, margins, marks, included)
   require 0 <= node < marks.size
-  decreases node
+  decreases selection.shape.depth(node)
 
   claim included[node] == is_picked(selection, node)
 
@@ -129,7 +153,7 @@ proof fn chosen_is_picked(
 pub proof fn picked_marks_include(selection: Selection, marks: [Mark?], node: Int) {
   require marks.size == selection.shape.size(), 0 <= node < marks.size
   require every other, mark in marks { mark == picked_mark(selection, other) }
-  decreases node
+  decreases selection.shape.depth(node)
 
   claim is_included(selection.shape, marks, node) == is_picked(selection, node)
 
@@ -155,7 +179,7 @@ pub proof fn margin_follows_state(selection: Selection, node: Int) {
 // A subtree that isn't mixed votes for its state.
 proof fn votes_for_its_state(selection: Selection, margins: [Int], node: Int) {
   require are_margins(selection, margins), 0 <= node < margins.size
-  decreases margins.size - node
+  decreases margins.size - selection.shape.depth(node)
 
   claim if selection.states[node] == :checked { margins[node] > 0 }
   claim if selection.states[node] == :unchecked { margins[node] < 0 }
@@ -173,7 +197,10 @@ proof fn votes_for_its_state(selection: Selection, margins: [Int], node: Int) {
 
 // How many more marks a subtree needs for what it inherits from the rival.
 spec fn handicap(shape: Shape, margins: [Int], included: [Bool], rival: [Mark?], node: Int) -> Int {
-  if not 0 <= node < shape.size() or node >= margins.size or node >= included.size { return 0 }
+  if not 0 <= node < shape.size() or node >= margins.size or included.size != shape.size() {
+    return 0
+  }
+
   parent = shape.nodes[node].parent else return 0
   if included[parent] == is_included(shape, rival, parent) { return 0 }
   if included[parent] { vote(margins[node]) } else { -vote(margins[node]) }

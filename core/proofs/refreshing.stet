@@ -169,7 +169,7 @@ proof fn kept_node_is_included_alike<Id: Key + Ordered + Copy + Owned>(
     if before.has(other) and tree.has(other) { tree.parent_of(other) == before.parent_of(other) }
   }
 
-  decreases before.rank(id)
+  decreases before.depth(id)
 
   claim tree.is_included_by(id, description) == before.is_included_by(id, description)
 

@@ -16,6 +16,23 @@ spec fn Tree.has_mixed_parents(self, saved: Saved<Id>, count: Int) -> Bool {
   }
 }
 
+// Whether these are the outline's branches and checked leaves, among just the nodes that are done.
+spec fn Tree.has_outlined(
+  self,
+  branches: [Branch<Id>],
+  checked: [Id],
+  opened: Opened,
+  done: [Size],
+) -> Bool {
+  opaque
+
+  @are_branches(branches, opened) and checked.all_distinct(id => id) and every id: Id {
+    is_done = @ids.number_of(id) is some(node) and done.has(node)
+    has_branch(branches, id, branches.size) == (is_done and @opens(id, opened))
+      and checked.has(id) == (is_done and @is_checked_leaf(id, opened))
+  }
+}
+
 proof fn outlined_by_number<Id: Key + Ordered + Copy + Owned>(
   tree: Tree<Id>,
   node: Size,
@@ -34,6 +51,76 @@ proof fn outlined_by_number<Id: Key + Ordered + Copy + Owned>(
   } else {
     not tree.is_open(node, opened) and tree.selection.states[node] != :checked
   }
+}
+
+// What a node's turn adds to an outline, for each of the three things that the node may be.
+proof fn one_more_outlined<Id: Key + Ordered + Copy + Owned>(
+  tree: Tree<Id>,
+  branches: [Branch<Id>],
+  checked: [Id],
+  opened: Opened,
+  order: [Size],
+  at: Int,
+) {
+  require tree.selection.shape.is_top_down(order), 0 <= at < order.size
+  require tree.has_outlined(branches, checked, opened, order[..at])
+
+  spec done = order[..at + 1]
+  spec next = tree.ids.id_at(order[at])
+
+  claim every branch: Branch<Id> {
+    if next == branch.parent
+        and tree.opens(branch.parent, opened)
+        and branch.children == tree.child_list(branch.parent) {
+      tree.has_outlined(branches + [branch], checked, opened, done)
+    }
+  } by {
+    tree.selection.shape.place_in_order(order, at)
+    outlined_by_number(tree, order[at], opened)
+    has_one_more_branch(branches, branch)
+  }
+
+  claim if next is some(id) and tree.is_checked_leaf(id, opened) {
+    tree.has_outlined(branches, checked + [id], opened, done)
+  }
+
+  claim (next is some(id) and (tree.opens(id, opened) or tree.is_checked_leaf(id, opened)))
+    or tree.has_outlined(branches, checked, opened, done)
+
+  tree.selection.shape.place_in_order(order, at)
+}
+
+proof fn has_one_more_branch<Id: Key + Ordered + Copy + Owned>(
+  branches: [Branch<Id>],
+  branch: Branch<Id>,
+) {
+  claim every id: Id {
+    every count in 0..=branches.size {
+      has_branch(branches + [branch], id, count) == has_branch(branches, id, count)
+    }
+  }
+
+  claim every id: Id {
+    has_branch(branches + [branch], id, branches.size + 1)
+      == (id == branch.parent or has_branch(branches, id, branches.size))
+  }
+}
+
+proof fn all_are_outlined<Id: Key + Ordered + Copy + Owned>(
+  tree: Tree<Id>,
+  branches: [Branch<Id>],
+  checked: [Id],
+  opened: Opened,
+  done: [Size],
+) {
+  require tree.has_outlined(branches, checked, opened, done)
+  require every node in 0..tree.ids.size() { done.has(node) }
+
+  claim every id: Id {
+    has_branch(branches, id, branches.size) == tree.opens(id, opened)
+  }
+
+  claim every id: Id { checked.has(id) == tree.is_checked_leaf(id, opened) }
 }
 
 proof fn one_more_branch<Id: Key + Ordered + Copy + Owned>(
@@ -108,20 +195,14 @@ proof fn listed_in_outline<Id: Key + Ordered + Copy + Owned>(
 ) {
   require original.has_outline(saved, opened), 0 <= count <= saved.branches.size
 
-  spec limit = if count < saved.branches.size {
-    original.rank(saved.branches[count].parent)
-  } else {
-    original.ids.size()
-  }
-
-  claim saved.fills(id, count) == (original.opens(id, opened) and original.rank(id) < limit)
+  claim saved.fills(id, count) == has_branch(saved.branches, id, count)
   claim saved.lists(id, count)
-    == (original.is_outlined(id, opened)
-      and if original.parent_of(id) is some(parent) { original.rank(parent) < limit })
+    == (original.has(id)
+      and if original.parent_of(id) is some(parent) { has_branch(saved.branches, parent, count) })
 
-  prove every at, branch in saved.branches {
-    (at < count) == (original.rank(branch.parent) < limit)
-      and branch.children.size > 0
+  roots_by_id(original)
+  prove every branch in saved.branches {
+    branch.children.size > 0
       and branch.children.has(id) == (original.parent_of(id) == branch.parent)
   } by {
     children_by_id(original, branch.parent)
@@ -191,7 +272,7 @@ proof fn outline_has_same_state<Id: Key + Ordered + Copy + Owned>(
     if tree.is_leaf(leaf) { tree.shown(leaf) == original.shown(leaf) }
   }
 
-  decreases tree.ids.size() - tree.rank(id)
+  decreases tree.ids.size() - tree.depth(id)
 
   claim tree.shown(id) == original.shown(id)
 
@@ -266,7 +347,7 @@ proof fn reopened_votes_alike<Id: Key + Ordered + Copy + Owned>(
   id: Id,
 ) {
   require tree.is_reopened(original), tree.has(id)
-  decreases tree.ids.size() - tree.rank(id)
+  decreases tree.ids.size() - tree.depth(id)
 
   spec margin = fewest.margin_of(tree.selection, tree.rank(id))
   spec original_margin = fewest.margin_of(original.selection, original.rank(id))
@@ -308,7 +389,7 @@ proof fn reopened_is_exported_alike<Id: Key + Ordered + Copy + Owned>(
   id: Id,
 ) {
   require tree.is_reopened(original), tree.has(id)
-  decreases tree.rank(id)
+  decreases tree.depth(id)
 
   claim tree.is_exported(id) == original.is_exported(id)
   claim tree.exported_mark(id) == original.exported_mark(id)

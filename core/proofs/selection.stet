@@ -144,6 +144,31 @@ spec fn is_moved_tally(
       == tally.checked - Int(from == :checked) + Int(to == :checked)
 }
 
+proof fn count_after_move(states: [State], nodes: [Size], node: Size, joins: Bool, state: State) {
+  require nodes.all_distinct(each => each), node < states.size
+  claim count_showing(states, list_after_move(nodes, node, joins), state)
+    == count_showing(states, nodes, state)
+      + if states[node] == state { Int(joins) - Int(nodes.has(node)) } else { 0 }
+}
+
+// A move takes one count from the old parent's tally, and adds one to the new parent's.
+proof fn moved_tallies(before: Shape, shape: Shape, states: [State], node: Size, parent: Size?) {
+  require shape.has_moved(before, node, parent), states.size == shape.nodes.size, node < states.size
+
+  claim every other, links in shape.nodes {
+    change = Int(parent == other) - Int(before.nodes[node].parent == other)
+    every state: State {
+      count_showing(states, links.children, state)
+        == count_showing(states, before.nodes[other].children, state)
+          + if states[node] == state { change } else { 0 }
+    }
+  } by {
+    count_after_move(states, before.nodes[other].children, node, parent == other, :unchecked)
+    count_after_move(states, before.nodes[other].children, node, parent == other, :mixed)
+    count_after_move(states, before.nodes[other].children, node, parent == other, :checked)
+  }
+}
+
 proof fn full_tally(shape: Shape, states: [State], node: Int, tally: Tally, state: State) {
   require children_show(shape, states, node, state)
   claim is_tally_of_children(shape, states, node, tally) == is_full(shape, node, tally, state)
@@ -156,16 +181,34 @@ proof fn uniform_tallies(shape: Shape, states: [State], tallies: [Tally]) {
   }
 }
 
-proof fn fills_subtree(shape: Shape, states: [State], top: Int) {
-  require 0 <= top < shape.size(), states.size == shape.size()
-  require every node in 0..shape.size() {
-    if shape.is_within(node, top) and states[node] == states[top] {
-      children_show(shape, states, node, states[top])
+// Whether each node within `top` that shows what it does passes that on to its children.
+spec fn fills_children(shape: Shape, states: [State], top: Int) -> Bool {
+  0 <= top < states.size and every node, state in states {
+    if shape.is_within(node, top) and state == states[top] {
+      children_show(shape, states, node, state)
     }
   }
+}
+
+proof fn fills_subtree(shape: Shape, states: [State], top: Int) {
+  require states.size == shape.size(), fills_children(shape, states, top)
 
   claim every node in 0..shape.size() {
     if shape.is_within(node, top) { states[node] == states[top] }
+  } by {
+    fills_node(shape, states, top, node)
+  }
+}
+
+proof fn fills_node(shape: Shape, states: [State], top: Int, node: Int) {
+  require states.size == shape.size(), fills_children(shape, states, top)
+  require 0 <= node < shape.size(), shape.is_within(node, top)
+  decreases shape.depth(node)
+
+  claim states[node] == states[top]
+
+  if node != top and shape.nodes[node].parent is some(parent) {
+    fills_node(shape, states, top, parent)
   }
 }
 
@@ -217,7 +260,7 @@ proof fn has_other_leaf(selection: Selection, node: Int, state: State) {
   spec shape = selection.shape
 
   require 0 <= node < shape.size(), state != :mixed, selection.states[node] != state
-  decreases shape.size() - node
+  decreases shape.size() - shape.depth(node)
 
   claim any leaf in 0..shape.size() {
     shape.is_leaf(leaf) and shape.is_within(leaf, node) and selection.states[leaf] != state
@@ -229,6 +272,8 @@ proof fn has_other_leaf(selection: Selection, node: Int, state: State) {
       has_other_leaf(selection, child, state)
       prove every leaf in 0..shape.size() {
         if shape.is_within(leaf, child) { shape.is_within(leaf, node) }
+      } by {
+        shape.within_child_is_within_parent(leaf, child, node)
       }
     }
   }

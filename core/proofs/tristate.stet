@@ -75,16 +75,23 @@ proof fn children_by_id<Id: Key + Ordered + Copy + Owned>(tree: Tree<Id>, id: Id
   claim tree.is_leaf(id) == (tree.has(id) and tree.child_list(id).size == 0)
 }
 
-// A node's number, or -1. An induction up or down the tree counts by it.
+// A node's number, or -1.
 spec fn Tree.rank(self, id: Id) -> Int {
   claim -1 <= result < @ids.size() and (result >= 0) == @has(id)
 
   @ids.number_of(id) else -1
 }
 
+// An induction up or down the tree counts by this.
+spec fn Tree.depth(self, id: Id) -> Int {
+  claim 0 <= result <= @ids.size()
+
+  @selection.shape.depth(@rank(id))
+}
+
 proof fn parent_by_id<Id: Key + Ordered + Copy + Owned>(tree: Tree<Id>, id: Id) {
   claim if tree.parent_of(id) is some(parent) {
-    0 <= tree.rank(parent) < tree.rank(id) and not tree.is_leaf(parent)
+    tree.has(parent) and tree.depth(parent) < tree.depth(id) and not tree.is_leaf(parent)
   }
 
   claim if tree.parent_of(id) is some(parent) {
