@@ -26,7 +26,6 @@ pub fn fewest_marks(selection: Selection) -> List<Mark?> {
     // Parents come first, so what a node inherits has been decided when its turn comes.
     invariant every done in order[..at] { is_chosen(selection, margins, marks, included, done) }
 
-    proof selection.shape.place_in_order(order, at)
     inherited = selection.shape.nodes[node].parent is some(parent) and included[parent]
     includes_node = should_include(selection.states[node], margins[node], inherited)
     included[node] = includes_node

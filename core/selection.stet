@@ -173,7 +173,6 @@ fn Selection.detach(edit self, child: Size, parent: Size) {
   was = @states[parent]
   @shape.detach(child, parent)
   proof moved_tallies(before.shape, @shape, @states, child, none)
-  proof @shape.same_ancestors(before.shape, parent)
   @tallies[parent] = @tallies[parent].plus(@states[child], -1)
   @states[parent] = if @shape.is_leaf(parent) {
     State.of(was == :checked)
@@ -200,7 +199,6 @@ fn Selection.attach(edit self, child: Size, parent: Size) {
   was = @states[parent]
   @shape.attach(child, parent)
   proof moved_tallies(before.shape, @shape, @states, child, parent)
-  proof @shape.same_ancestors(before.shape, parent)
   @tallies[parent] = @tallies[parent].plus(@states[child], 1)
   @states[parent] = @tallies[parent].parent_state()
   update_ancestors(@shape, edit @states, edit @tallies, parent, was)
@@ -290,7 +288,6 @@ pub fn Selection.set_leaves(edit self, is_checked: [Bool]) {
       }
     }
 
-    proof @shape.place_in_order(order, at)
     spec states_before = @states
     tally = Tally.count(@states, @shape.nodes[node].children)
     @tallies[node] = tally

@@ -71,6 +71,7 @@ pub fn Shape.top_down(self) -> List<Size> {
   var is_placed = List.filled(@nodes.size, false)
   order.reserve(@nodes.size)
   for start in 0..@nodes.size {
+    // Each turn climbs from `start` to the highest node that isn't placed, and places that path.
     invariant @starts_top_down(order) and are_flags_of(order, is_placed) and waiting.size == 0
     invariant every done in 0..start { is_placed[done] }
 

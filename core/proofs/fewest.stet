@@ -127,8 +127,6 @@ proof fn counted_margin(selection: Selection, margins: [Int], node: Int) {
   } by {
     counted_margin(selection, margins, child)
   }
-
-  if not selection.shape.is_leaf(node) { margin_is_sum(selection, node) }
 }
 
 proof fn chosen_is_picked(

@@ -75,7 +75,6 @@ proof fn one_more_outlined<Id: Key + Ordered + Copy + Owned>(
       tree.has_outlined(branches + [branch], checked, opened, done)
     }
   } by {
-    tree.selection.shape.place_in_order(order, at)
     outlined_by_number(tree, order[at], opened)
     has_one_more_branch(branches, branch)
   }
@@ -200,7 +199,6 @@ proof fn listed_in_outline<Id: Key + Ordered + Copy + Owned>(
     == (original.has(id)
       and if original.parent_of(id) is some(parent) { has_branch(saved.branches, parent, count) })
 
-  roots_by_id(original)
   prove every branch in saved.branches {
     branch.children.size > 0
       and branch.children.has(id) == (original.parent_of(id) == branch.parent)
@@ -220,7 +218,6 @@ proof fn outline_is_tree<Id: Key + Ordered + Copy + Owned>(
   prove every at in 0..saved.branches.size { saved.can_load(at) } by {
     branch = saved.branches[at]
     listed_in_outline(original, saved, opened, branch.parent, at)
-    parent_by_id(original, branch.parent)
     children_by_id(original, branch.parent)
     prove every child in branch.children { not saved.lists(child, at) } by {
       listed_in_outline(original, saved, opened, child, at)
@@ -255,10 +252,7 @@ proof fn outline_has_same_parent<Id: Key + Ordered + Copy + Owned>(
   claim tree.parent_of(id) == original.parent_of(id)
 
   roots_by_id(original)
-  if tree.parent_of(id) is some(parent) {
-    children_by_id(original, parent)
-    children_by_id(tree, parent)
-  }
+  if tree.parent_of(id) is some(parent) { children_by_id(original, parent) }
 }
 
 proof fn outline_has_same_state<Id: Key + Ordered + Copy + Owned>(
@@ -333,12 +327,6 @@ proof fn saved_parents_are_mixed<Id: Key + Ordered + Copy + Owned>(
 ) {
   require original.is_saved_as(saved), tree.is_reopened(original)
   claim tree.has_mixed_parents(saved, saved.branches.size)
-
-  prove every branch in saved.branches {
-    branch.children.size > 0 and tree.shown(branch.parent) == :mixed
-  } by {
-    parent_by_id(original, branch.parent)
-  }
 }
 
 proof fn reopened_votes_alike<Id: Key + Ordered + Copy + Owned>(
@@ -362,7 +350,6 @@ proof fn reopened_votes_alike<Id: Key + Ordered + Copy + Owned>(
     votes_by_id(tree, id)
     votes_by_id(original, id)
     prove every at, child in tree.child_list(id) { votes[at] == original_votes[at] } by {
-      parent_by_id(tree, child)
       reopened_votes_alike(original, tree, child)
     }
 

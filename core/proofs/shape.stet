@@ -10,11 +10,6 @@ spec fn are_ranks(nodes: [Links], ranks: [Int]) -> Bool {
 
 spec fn count_below(ranks: [Int], limit: Int) -> Int { ranks.count(rank => rank < limit) }
 
-proof fn fewer_are_below(ranks: [Int], low: Int, high: Int) {
-  require low < high
-  claim count_below(ranks, low) + Int(ranks.has(low)) <= count_below(ranks, high)
-}
-
 // Each step up leaves fewer ranks below, so a climb ends within that many steps.
 proof fn climb_ends(nodes: [Links], ranks: [Int], node: Int, limit: Int) {
   require are_ranks(nodes, ranks), 0 <= node < nodes.size, count_below(ranks, ranks[node]) <= limit
@@ -22,10 +17,7 @@ proof fn climb_ends(nodes: [Links], ranks: [Int], node: Int, limit: Int) {
 
   claim steps_up(nodes, node, limit) == steps_up(nodes, node, limit + 1)
 
-  if nodes[node].parent is some(parent) {
-    fewer_are_below(ranks, ranks[parent], ranks[node])
-    climb_ends(nodes, ranks, parent, limit - 1)
-  }
+  if nodes[node].parent is some(parent) { climb_ends(nodes, ranks, parent, limit - 1) }
 }
 
 proof fn ranks_rule_out_cycles(nodes: [Links], ranks: [Int]) {
@@ -35,10 +27,7 @@ proof fn ranks_rule_out_cycles(nodes: [Links], ranks: [Int]) {
   prove every child, links in nodes {
     if links.parent is some(parent) { depth_in(nodes, child) == depth_in(nodes, parent) + 1 }
   } by {
-    if links.parent is some(parent) {
-      fewer_are_below(ranks, ranks[parent], ranks[child])
-      climb_ends(nodes, ranks, parent, nodes.size - 1)
-    }
+    if links.parent is some(parent) { climb_ends(nodes, ranks, parent, nodes.size - 1) }
   }
 }
 
@@ -120,17 +109,6 @@ pub proof fn Shape.within_child_is_within_parent(self, node: Int, child: Int, pa
   }
 }
 
-pub proof fn Shape.within_is_transitive(self, node: Int, middle: Int, top: Int) {
-  require @is_within(node, middle), @is_within(middle, top)
-  decreases @depth(node)
-
-  claim @is_within(node, top)
-
-  if node != middle and @nodes[node].parent is some(next) {
-    @within_is_transitive(next, middle, top)
-  }
-}
-
 // What a node is within depends only on the parents of it and of the nodes above it.
 pub proof fn Shape.same_ancestors(self, other: Shape, node: Int) {
   require 0 <= node < other.nodes.size <= @nodes.size
@@ -166,9 +144,6 @@ pub proof fn Shape.parent_stays_outside(self, detached: Shape, node: Size, paren
   claim detached.can_move(node, parent)
   claim every other in 0..@nodes.size {
     if @is_within(other, node) { not detached.is_within(parent, other) }
-  } by {
-    detached.same_ancestors(self, parent)
-    if @is_within(parent, other) { @within_is_transitive(parent, other, node) }
   }
 
   detached.same_ancestors(self, parent)
