@@ -28,6 +28,8 @@ fn territories() {
   tree = Tree<Territory>.reopen(tree.save())
   tree.refresh(sweden, [Territory { country: "se", region: 3 }, north])
   tree.refresh_roots([sweden])
+  tree.move(north, none)
+  tree.move(north, sweden)
   Console.print("{tree.roots().size} {tree.children(sweden).size} {tree.has(north)} {tree.state(sweden)}")
 }
 
@@ -42,6 +44,7 @@ cat >expected <<'END'
 mixed
 include /home
 exclude /home/bo
+checked
 checked
 checked
 1 2 true mixed
