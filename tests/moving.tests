@@ -131,6 +131,16 @@ test "a node can move under a leaf that shows the same" {
   expect drawn(tree) == "[ ]east([ ]ny [ ]nj [ ]ct) [-]west([x]ca([x]acme) [ ]wa([ ]bolt))"
 }
 
+test "a mixed node reaches an empty region by way of a placeholder" {
+  var tree = territories()
+  tree.check("acme")
+  tree.refresh_roots(["east", "north"])
+  tree.load("north", ["placeholder"])
+  tree.move("ny", "north")
+  tree.refresh("north", ["ny"])
+  expect drawn(tree) == "[ ]east([ ]nj [ ]ct) [-]north([-]ny([x]acme [ ]bolt))"
+}
+
 test "a parent that loses its only child keeps its box, and can be loaded" {
   var tree = territories()
   tree.check("ny")
