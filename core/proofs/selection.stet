@@ -2,8 +2,8 @@
 //
 // A `proved require`, and the definitions that it uses, mustn't call ordinary code, even
 // `shape.size()`. A user's release doesn't take such code to return, and then can't use the
-// package's claims for its `must not panic` or `must terminate` (slow/strict_importer.sh). Nor
-// may a `pub` function have one, since every user's release would then have to prove it again.
+// package's claims for its `must not panic` or `must terminate` (slow/importer.sh). Nor may a
+// `pub` function have one, since every user's release would then have to prove it again.
 part of selection
 
 spec fn count_showing(states: [State], nodes: [Size], state: State) -> Int {

@@ -1,7 +1,7 @@
 #!/bin/sh
 # Releases and runs a program that adds this package, as a user would. A user's release checks the
 # package's code again, for their ids and by their rules, so it can fail when all the checks here
-# pass. Any arguments are lines for the top of that program.
+# pass. Run this from the project's top. It takes about two minutes the first time.
 set -eu
 
 package=$PWD
@@ -50,7 +50,15 @@ checked
 1 2 true mixed
 END
 
-printf '%s\n' "$@" | cat - program >src/main.stet
-stet release
-out/main >printed
-diff expected printed
+# Releases and runs the program with these lines at its top.
+try_under() {
+  printf '%s\n' "$@" | cat - program >src/main.stet
+  stet release
+  out/main >printed
+  diff expected printed
+}
+
+try_under
+
+# These cover the package's code too, so the user's release has to prove its claims again.
+try_under 'must not panic' 'must terminate'
