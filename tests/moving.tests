@@ -107,6 +107,19 @@ test "a node can't move beneath itself" {
   expect drawn(tree) == drawn(territories())
 }
 
+test "moves don't drop the checked children of a node that hasn't loaded" {
+  var tree = territories()
+  tree.check("west")
+  tree.check("ny")
+  tree = Tree<Text>.reopen(tree.save())  // west now stands for ca and wa.
+  for id in ["ny", "nj"] {
+    tree.move(id, "west") catch _ {}
+  }
+
+  tree.refresh("west", ["ca", "wa"] + tree.children("west"))
+  expect tree.state("ca") == :checked and tree.state("wa") == :checked
+}
+
 test "a move can't check or clear the leaf that it goes under" {
   var tree = territories()
   tree.check("acme")
