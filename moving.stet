@@ -25,11 +25,18 @@ pub fn Tree.move(edit self, id: Id, parent: Id?) fails MoveProblem<Id> {
   claim succeeds == (before.move_problem(id, parent) is none)
   claim if fails { fails problem and before.move_problem(id, parent) == problem }
   claim if succeeds { @is_move_of(before, id, parent) } else { identical(self, before) }
-  claim @vacancies() == before.vacancies()
+  claim @is_listed_like(before) and @vacancies() == before.vacancies()
 
   // What moves shows what it did, and so does every leaf, even one that becomes the new parent.
   claim every other: Id {
     if before.is_within(other, id) or before.is_leaf(other) { @shown(other) == before.shown(other) }
+  }
+
+  // No move can reach the children that a node has yet to load.
+  claim every other: Id {
+    if before.has(other) and not before.is_listed(other) {
+      @is_leaf(other) and @shown(other) == before.shown(other)
+    }
   }
 
   claim if succeeds and before.parent_of(id) is some(from) and @is_leaf(from) {

@@ -74,6 +74,8 @@ fn Tree.replace_children(edit self, parent: Size?, children: [Id]) fails Problem
   prove arrivals.all_distinct(id => id)
   @ids.add(arrivals)
   @selection.add_roots(arrivals.size, is_checked)
+  @listed.grow_by(arrivals.size, false)
+  if parent is some(node) { @listed[node] = true }
   nodes = @ids.numbers_of(children)
   spec first = before.ids.size()
   prove every node in first..@ids.size() { nodes.has(node) } by {
@@ -132,10 +134,10 @@ fn Tree.compact(edit self) fails Problem<Id> {
   claim succeeds and @looks_like(old self) and @is_compact()
 
   if @ids.size() <= 2 * @ids.count() { return }
-  whole = @outline(:all_nodes)
-  proof outline_is_tree(self, whole, :all_nodes)
+  whole = @outline(:listed_nodes)
+  proof outline_is_tree(self, whole, :listed_nodes)
   rebuilt = Tree<Id>.build(whole)
-  proof built_is_outline(self, whole, :all_nodes, rebuilt)
+  proof built_is_outline(self, whole, :listed_nodes, rebuilt)
   proof whole_outline_looks_alike(self, rebuilt)
   self = rebuilt
 }
@@ -168,6 +170,9 @@ pub spec fn Tree.is_refresh_of(self, before: Tree<Id>, parent: Id?, children: [I
   fresh = State.of(parent is some(top) and before.is_exported(top))
   has_list
     and (children.size > 0 or if parent is some(top) { @shown(top) == fresh })
+    and (every id: Id {
+      @is_listed(id) == (@has(id) and (parent == id or before.is_listed(id)))
+    })
     and every id: Id {
       if before.has(id) {
         @is_kept_or_gone(before, id, parent, children)

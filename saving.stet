@@ -37,8 +37,8 @@ pub fn Tree.save(self) -> Saved<Id> {
   @outline(:mixed_nodes)
 }
 
-// Makes a tree of just the nodes that were saved. Those that aren't mixed are leaves, and can be
-// loaded.
+// Makes a tree of just the nodes that were saved. Those that aren't mixed are leaves that aren't
+// listed, and can be loaded.
 pub fn Tree.reopen(saved: Saved<Id>) -> Tree<Id> fails Damage<Id> {
   claim every original: Tree<Id> {
     if original.is_saved_as(saved) { succeeds and result.is_reopened(original) }
@@ -51,6 +51,10 @@ pub fn Tree.reopen(saved: Saved<Id>) -> Tree<Id> fails Damage<Id> {
 
   claim if succeeds {
     every id: Id { result.shown(id) == saved.shown(id) }
+  }
+
+  claim if succeeds {
+    every id: Id { result.is_listed(id) == (result.shown(id) == :mixed) }
   }
 
   prove every original: Tree<Id> {
@@ -98,14 +102,14 @@ fn Tree.is_mixed(self, id: Id) -> Bool {
 }
 
 // Which nodes have their children in an outline.
-type Opened = mixed_nodes | all_nodes
+type Opened = mixed_nodes | listed_nodes
 
 fn Tree.is_open(self, node: Size, opened: Opened) -> Bool {
   require node < @selection.shape.size()
 
   match opened {
     :mixed_nodes => @selection.states[node] == :mixed
-    :all_nodes => not @selection.shape.is_leaf(node)
+    :listed_nodes => not @selection.shape.is_leaf(node) or (@listed[node] and @ids.is_in_use(node))
   }
 }
 
@@ -121,9 +125,12 @@ fn Tree.outline(self, opened: Opened) -> Saved<Id> {
     proof one_more_outlined(self, branches, checked, opened, order, at)
     proof outlined_by_number(self, node, opened)
     if links.parent is some(parent) and not @is_open(parent, opened) { continue }
-    if @is_open(node, opened) {
+    is_open = @is_open(node, opened)
+    if is_open {
       branches.push(Branch { parent: @ids.id_of(node), children: @ids.ids_of(links.children) })
-    } else if @selection.states[node] == :checked {
+    }
+
+    if (not is_open or links.children.is_empty()) and @selection.states[node] == :checked {
       checked.push(@ids.id_of(node))
     }
   }
@@ -160,7 +167,8 @@ fn Tree.build(saved: Saved<Id>) -> Tree<Id> fails Problem<Id> {
   spec loaded = tree
   for at, id in saved.checked {
     invariant every done in saved.checked[..at] { loaded.has(done) }
-    invariant tree.has_same_nodes(loaded) and tree.has_checked(saved.checked[..at])
+    invariant tree.has_same_nodes(loaded) and tree.is_listed_like(loaded)
+    invariant tree.has_checked(saved.checked[..at])
 
     spec before = tree
     tree.check(id)
@@ -184,7 +192,7 @@ pub spec fn Tree.is_reopened(self, original: Tree<Id>) -> Bool {
 spec fn Tree.opens(self, id: Id, opened: Opened) -> Bool {
   match opened {
     :mixed_nodes => @shown(id) == :mixed
-    :all_nodes => @has(id) and not @is_leaf(id)
+    :listed_nodes => @is_listed(id)
   }
 }
 
@@ -198,6 +206,7 @@ spec fn Tree.is_outline_of(self, original: Tree<Id>, opened: Opened) -> Bool {
       and if @has(id) {
         @shown(id) == original.shown(id)
           and @parent_of(id) == original.parent_of(id)
+          and @is_listed(id) == original.opens(id, opened)
           and if original.opens(id, opened) {
             @child_list(id) == original.child_list(id)
           } else {
@@ -238,7 +247,7 @@ spec fn has_branch<Id: Key + Ordered + Copy + Owned>(
 
 // Whether a node is one of the outline's leaves, and is checked.
 spec fn Tree.is_checked_leaf(self, id: Id, opened: Opened) -> Bool {
-  @is_outlined(id, opened) and not @opens(id, opened) and @shown(id) == :checked
+  @is_outlined(id, opened) and (not @opens(id, opened) or @is_leaf(id)) and @shown(id) == :checked
 }
 
 // Whether no id has two places in the data, and every id that it refers to has one.
@@ -282,6 +291,7 @@ spec fn Tree.has_loaded(self, saved: Saved<Id>, count: Int) -> Bool {
   @root_list() == saved.roots
     and (every id: Id { @has(id) == saved.lists(id, count) })
     and (every id: Id { (@child_list(id).size > 0) == saved.fills(id, count) })
+    and (every id: Id { @is_listed(id) == has_branch(saved.branches, id, count) })
     and every at, branch in saved.branches {
       if at < count and branch.children.size > 0 { @child_list(branch.parent) == branch.children }
     }

@@ -48,8 +48,13 @@ pub type Tree<Id: Key + Ordered + Copy + Owned> {
   ids: Numbering<Id>,
   root_nodes: List<Size>,
   selection: Selection,
+  // Whether each node has been loaded or refreshed, even with an empty list.
+  listed: List<Bool>,
 }
-  claim @ids.size() == @selection.shape.nodes.size
+  claim @ids.size() == @selection.shape.nodes.size and @listed.size == @ids.size()
+  // A node that isn't listed stands for children that we haven't seen, so no others may decide its
+  // box.
+  claim every node, links in @selection.shape.nodes { @listed[node] or links.children.size == 0 }
   // A node that has left keeps its number, as an unchecked leaf that nothing leads to.
   claim every node, links in @selection.shape.nodes {
     @ids.is_in_use(node)
@@ -72,6 +77,7 @@ pub fn Tree.new(roots: [Id]) -> Tree<Id> fails Problem<Id> {
     every id: Id {
       result.shown(id) == (if roots.has(id) { some(State.unchecked) } else { none })
         and result.parent_of(id) is none
+        and not result.is_listed(id)
     }
   }
 
@@ -82,11 +88,12 @@ pub fn Tree.new(roots: [Id]) -> Tree<Id> fails Problem<Id> {
     ids,
     root_nodes: List.filled_by(roots.size, node => node),
     selection: Selection.new(roots.size),
+    listed: List.filled(roots.size, false),
   }
 }
 
 // Hands over all of a node's children, which inherit its state. With no children, it stays a leaf
-// and can be loaded again.
+// and can be loaded again. Either way, it's now listed.
 pub fn Tree.load(edit self, parent: Id, children: [Id]) fails Problem<Id> {
   spec before = old self
 
@@ -116,6 +123,10 @@ pub fn Tree.load(edit self, parent: Id, children: [Id]) fails Problem<Id> {
   }
 
   claim every id: Id { id == parent or @child_list(id) == before.child_list(id) }
+  claim if succeeds {
+    every id: Id { @is_listed(id) == (id == parent or before.is_listed(id)) }
+  }
+
   claim @vacancies() == before.vacancies()
 
   node = @node_of(parent)
@@ -123,6 +134,8 @@ pub fn Tree.load(edit self, parent: Id, children: [Id]) fails Problem<Id> {
   ensure_no_duplicate(children, id => @has(id))
   @ids.add(children)
   @selection.add_children(node, children.size)
+  @listed.grow_by(children.size, false)
+  @listed[node] = true
 }
 
 // Checks a node and everything beneath it.
@@ -206,6 +219,7 @@ pub fn Tree.apply(edit self, description: Description<Id>) fails Problem<Id> {
   claim if fails { identical(self, old self) }
   claim if fails { fails :unknown(id) and description.has(id) and not @has(id) }
   claim if succeeds { @has_same_nodes(old self) and @is_described_by(description) }
+  claim @is_listed_like(old self)
 
   var node_marks = List<Mark?>.filled(@ids.size(), none)
   for id, mark in description {
@@ -332,6 +346,15 @@ pub spec fn Tree.is_leaf(self, id: Id) -> Bool {
   @ids.number_of(id) is some(node) and @selection.shape.is_leaf(node)
 }
 
+// Whether a node has been loaded or refreshed since it arrived, or was mixed when it was reopened.
+pub spec fn Tree.is_listed(self, id: Id) -> Bool {
+  @ids.number_of(id) is some(node) and @listed[node]
+}
+
+pub spec fn Tree.is_listed_like(self, other: Tree<Id>) -> Bool {
+  every id: Id { @is_listed(id) == other.is_listed(id) }
+}
+
 // Whether a node is `top` itself, or is anywhere beneath it.
 pub spec fn Tree.is_within(self, id: Id, top: Id) -> Bool {
   @ids.number_of(id) is some(node)
@@ -345,7 +368,7 @@ pub spec fn Tree.all_leaves_show(self, top: Id, state: State) -> Bool {
   }
 }
 
-// Whether two trees differ only in what's selected.
+// Whether two trees differ only in what's selected, or in which leaves are listed.
 pub spec fn Tree.has_same_nodes(self, other: Tree<Id>) -> Bool {
   identical(@ids, other.ids)
     and @root_nodes == other.root_nodes
@@ -354,7 +377,7 @@ pub spec fn Tree.has_same_nodes(self, other: Tree<Id>) -> Bool {
 
 // Whether everything within `top` now shows this state, and every other leaf is as it was.
 pub spec fn Tree.is_filled(self, before: Tree<Id>, top: Id, state: State) -> Bool {
-  @has_same_nodes(before) and every id: Id {
+  @has_same_nodes(before) and @is_listed_like(before) and every id: Id {
     if @is_within(id, top) {
       @shown(id) == state
     } else if @is_leaf(id) {

@@ -9,6 +9,8 @@ data Model {
   is_checked: List<Bool>,
   // The nodes that haven't left, with parents before their children, and siblings in order.
   order: List<Int>,
+  // The nodes that have been loaded or refreshed since they arrived.
+  listed: Set<Int>,
 }
 
 fn Model.new(parents: [Int?]) -> Model {
@@ -16,6 +18,7 @@ fn Model.new(parents: [Int?]) -> Model {
     parents,
     is_checked: List.filled(parents.size, false),
     order: List.filled_by(parents.size, node => node),
+    listed: Set.of(parents.filter_map(parent => parent)),
   }
 }
 
@@ -53,6 +56,7 @@ fn Model.load(edit self, parent: Int, count: Int) -> List<Int> {
   @is_checked.grow_by(count, @is_checked[parent])
   children = List.filled_by(count, offset => first + offset)
   @order.extend(children)
+  @listed.add(parent)
   children
 }
 
@@ -148,6 +152,15 @@ fn Model.refresh(edit self, parent: Int?, children: [Int]) {
   }
 
   if children.is_empty() and parent is some(node) { @is_checked[node] = is_checked }
+  @listed = Set.of(@order.filter(node => parent == node or @listed.has(node)))
+}
+
+fn Model.reopen(edit self) {
+  for node in reverse copy @order {
+    if @state(node) != :mixed { @refresh(node, []) }
+  }
+
+  @listed = Set.of(@order.filter(node => @state(node) == :mixed))
 }
 
 // Returns why the move is refused, if it is.
@@ -237,6 +250,10 @@ fn move_both(edit tree: Tree<Int>, edit model: Model, node: Int, parent: Int?) {
     if before.is_leaf(other) or before.is_at_or_beneath(other, node) {
       expect tree.state(other) == before.state(other)
     }
+
+    if not before.listed.has(other) {
+      expect tree.children(other).is_empty() and tree.state(other) == before.state(other)
+    }
   }
 }
 
@@ -303,7 +320,7 @@ test "the shape, the states and the description agree with the model after every
   }
 }
 
-// Returns a forest of about forty nodes, with nothing checked.
+// Returns a forest of about forty nodes, with nothing checked, and about half its leaves listed.
 fn random_forest(edit rng: random.Rng) -> Model {
   var model = Model.new([none, none, none])
   while model.parents.size < 40 {
@@ -311,6 +328,7 @@ fn random_forest(edit rng: random.Rng) -> Model {
     if model.is_leaf(node) { _ = model.load(node, 1 + rng.below(7)) }
   }
 
+  model.listed.extend(model.nodes().filter(_ => rng.below(2) == 0))
   model
 }
 
@@ -375,9 +393,7 @@ test "a forest agrees with the model as it's refreshed, clicked, moved and reope
 
     if rng.below(20) == 0 {
       tree = Tree<Int>.reopen(tree.save())
-      for node in reverse copy model.order {
-        if model.state(node) != :mixed { model.refresh(node, []) }
-      }
+      model.reopen()
     } else if rng.below(10) == 0 {
       description =
         Map.of(model.nodes().filter(_ => rng.below(3) == 0), node => (node, Mark.all[node % 2]))
@@ -445,7 +461,10 @@ fn all_descriptions(size: Int) -> List<Description<Int>> {
 
 fn Model.empty_tree(self) -> Tree<Int> {
   var tree = Tree<Int>.new(@children(none))
-  for parent in @nodes() { tree.load(parent, @children(parent)) }
+  for parent in @nodes() {
+    if @listed.has(parent) { tree.load(parent, @children(parent)) }
+  }
+
   tree
 }
 
@@ -472,10 +491,12 @@ test "every move in a forest of up to five nodes agrees with the model, whatever
   set_time_limit(120s)
   size = each(1..=5)
   node = each(0..size)
+  are_leaves_listed = each(false, true)
   destinations = List.filled_by(size, to => some(to)) + [none]
   for parents in all_shapes(size) {
     var model = Model.new(parents)
     leaves = model.nodes().filter(id => model.is_leaf(id))
+    if are_leaves_listed { model.listed.extend(leaves) }
     for selected in 0..1 << leaves.size {
       var tree = model.empty_tree()
       for at, leaf in leaves {

@@ -71,6 +71,10 @@ proof fn relinked_is_refresh<Id: Key + Ordered + Copy + Owned>(
     tree.selection.states[node] == State.of(is_checked)
   }
 
+  require every node, is_listed in tree.listed {
+    is_listed == (parent == node or (node < first and before.listed[node]))
+  }
+
   require if children.size == 0 and parent is some(top) {
     tree.selection.states[top] == State.of(is_checked)
   }
@@ -122,6 +126,7 @@ spec fn Tree.looks_like(self, other: Tree<Id>) -> Bool {
   @root_list() == other.root_list() and every id: Id {
     @has(id) == other.has(id)
       and @is_leaf(id) == other.is_leaf(id)
+      and @is_listed(id) == other.is_listed(id)
       and @shown(id) == other.shown(id)
       and @parent_of(id) == other.parent_of(id)
       and @child_list(id) == other.child_list(id)
@@ -132,12 +137,13 @@ proof fn whole_outline_looks_alike<Id: Key + Ordered + Copy + Owned>(
   original: Tree<Id>,
   tree: Tree<Id>,
 ) {
-  require tree.is_outline_of(original, :all_nodes)
+  require tree.is_outline_of(original, :listed_nodes)
   claim tree.looks_like(original)
 
   prove every id: Id {
     tree.has(id) == original.has(id)
       and tree.is_leaf(id) == original.is_leaf(id)
+      and tree.is_listed(id) == original.is_listed(id)
       and tree.shown(id) == original.shown(id)
       and tree.parent_of(id) == original.parent_of(id)
       and tree.child_list(id) == original.child_list(id)

@@ -53,7 +53,7 @@ proof fn outlined_by_number<Id: Key + Ordered + Copy + Owned>(
   }
 }
 
-// What a node's turn adds to an outline, for each of the three things that the node may be.
+// What a node's turn adds to an outline, which may be a branch, a checked leaf, both or neither.
 proof fn one_more_outlined<Id: Key + Ordered + Copy + Owned>(
   tree: Tree<Id>,
   branches: [Branch<Id>],
@@ -72,14 +72,18 @@ proof fn one_more_outlined<Id: Key + Ordered + Copy + Owned>(
     if next == branch.parent
         and tree.opens(branch.parent, opened)
         and branch.children == tree.child_list(branch.parent) {
-      tree.has_outlined(branches + [branch], checked, opened, done)
+      if tree.is_checked_leaf(branch.parent, opened) {
+        tree.has_outlined(branches + [branch], checked + [branch.parent], opened, done)
+      } else {
+        tree.has_outlined(branches + [branch], checked, opened, done)
+      }
     }
   } by {
     outlined_by_number(tree, order[at], opened)
     has_one_more_branch(branches, branch)
   }
 
-  claim if next is some(id) and tree.is_checked_leaf(id, opened) {
+  claim if next is some(id) and tree.is_checked_leaf(id, opened) and not tree.opens(id, opened) {
     tree.has_outlined(branches, checked + [id], opened, done)
   }
 
@@ -136,6 +140,10 @@ proof fn one_more_branch<Id: Key + Ordered + Copy + Owned>(
   require tree.root_list() == before.root_list(), tree.child_list(branch.parent) == branch.children
   require every id: Id { tree.has(id) == (before.has(id) or branch.children.has(id)) }
   require every id: Id {
+    tree.is_listed(id) == (id == branch.parent or before.is_listed(id))
+  }
+
+  require every id: Id {
     id == branch.parent or tree.child_list(id) == before.child_list(id)
   }
 
@@ -158,7 +166,7 @@ proof fn same_nodes_of<Id: Key + Ordered + Copy + Owned>(
   tree: Tree<Id>,
   saved: Saved<Id>,
 ) {
-  require loaded.has_nodes_of(saved), tree.has_same_nodes(loaded)
+  require loaded.has_nodes_of(saved), tree.has_same_nodes(loaded), tree.is_listed_like(loaded)
   claim tree.has_nodes_of(saved)
 }
 
@@ -194,13 +202,14 @@ proof fn listed_in_outline<Id: Key + Ordered + Copy + Owned>(
 ) {
   require original.has_outline(saved, opened), 0 <= count <= saved.branches.size
 
-  claim saved.fills(id, count) == has_branch(saved.branches, id, count)
+  claim saved.fills(id, count)
+    == (has_branch(saved.branches, id, count) and not original.is_leaf(id))
   claim saved.lists(id, count)
     == (original.has(id)
       and if original.parent_of(id) is some(parent) { has_branch(saved.branches, parent, count) })
 
   prove every branch in saved.branches {
-    branch.children.size > 0
+    (branch.children.size == 0) == original.is_leaf(branch.parent)
       and branch.children.has(id) == (original.parent_of(id) == branch.parent)
   } by {
     children_by_id(original, branch.parent)
@@ -234,7 +243,7 @@ spec fn Tree.has_outlined_nodes(self, original: Tree<Id>, opened: Opened) -> Boo
   every id: Id {
     @has(id) == original.is_outlined(id, opened)
       and if @has(id) {
-        @is_leaf(id) != original.opens(id, opened)
+        @is_leaf(id) == (not original.opens(id, opened) or original.is_leaf(id))
           and (@is_leaf(id) or @child_list(id) == original.child_list(id))
       }
   }
@@ -296,7 +305,7 @@ proof fn built_is_outline<Id: Key + Ordered + Copy + Owned>(
   prove every id: Id {
     tree.has(id) == original.is_outlined(id, opened)
       and if tree.has(id) {
-        tree.is_leaf(id) != original.opens(id, opened)
+        tree.is_leaf(id) == (not original.opens(id, opened) or original.is_leaf(id))
           and (tree.is_leaf(id) or tree.child_list(id) == original.child_list(id))
       }
   } by {
