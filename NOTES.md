@@ -25,6 +25,7 @@ The ticket on moving leaves three cases open.
 16. A node that I move, and everything beneath it, shows what it showed before.
 17. A move doesn't check or clear any other leaf.
 18. Moving an account between two small regions stays quick in a large tree.
+19. Whatever I move, a node that isn't listed stays a leaf, and no move changes its box.
 
 ## Other rules
 - Loading an empty list of children leaves the node a leaf, and it can be loaded again.

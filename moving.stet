@@ -2,14 +2,16 @@
 part of tristate
 
 // Why a move was refused. It names a node that isn't in the tree, it would put a node beneath
-// itself, or its new parent is a leaf whose box it would change.
-pub type MoveProblem<Id> = unknown(Id) | beneath_itself(Id) | would_change_leaf(Id)
+// itself, its new parent hasn't been loaded or refreshed, or that's a leaf whose box it would
+// change.
+pub type MoveProblem<Id> = unknown(Id) | beneath_itself(Id) | not_loaded(Id) | would_change_leaf(Id)
 
 MoveProblem<Id: Shown> is Shown {
   fn text(self) -> Text {
     match self {
       :unknown(id) => "node {id} isn't in the tree"
       :beneath_itself(id) => "node {id} would be beneath itself"
+      :not_loaded(id) => "node {id}'s children haven't been loaded"
       :would_change_leaf(id) =>
         "node {id} has no children loaded, and the move would change its box"
     }
@@ -48,6 +50,7 @@ pub fn Tree.move(edit self, id: Id, parent: Id?) fails MoveProblem<Id> {
   if parent is some(parent_id) {
     to = @ids.number_of(parent_id) else fail :unknown(parent_id)
     if not @selection.shape.accepts_move(node, to) { fail :beneath_itself(id) }
+    if not @listed[to] { fail :not_loaded(parent_id) }
 
     // A leaf would show its one new child, and so would any children that it has yet to load.
     if @selection.shape.is_leaf(to) and @selection.states[to] != @selection.states[node] {
@@ -70,6 +73,7 @@ pub spec fn Tree.move_problem(self, id: Id, parent: Id?) -> MoveProblem<Id>? {
   to = try parent
   if not @has(to) { return :unknown(to) }
   if @is_within(to, id) { return :beneath_itself(id) }
+  if not @is_listed(to) { return :not_loaded(to) }
   if @is_leaf(to) and @shown(to) != @shown(id) { return :would_change_leaf(to) }
   none
 }

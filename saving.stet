@@ -109,7 +109,7 @@ fn Tree.is_open(self, node: Size, opened: Opened) -> Bool {
 
   match opened {
     :mixed_nodes => @selection.states[node] == :mixed
-    :listed_nodes => not @selection.shape.is_leaf(node) or (@listed[node] and @ids.is_in_use(node))
+    :listed_nodes => @listed[node] and @ids.is_in_use(node)
   }
 }
 

@@ -234,6 +234,7 @@ fn try_turning_a_chain_over() {
   Console.print("chain, turned upside down")
   var tree = load_tree(:chain)
   top = id_of(node_count - 1)
+  tree.load(top, [])
   tree.move(top, none)
   run_stage("move each node under its old child", node_count - 1, at => {
     node = node_count - 2 - at

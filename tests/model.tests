@@ -169,6 +169,7 @@ fn Model.move(edit self, node: Int, parent: Int?) -> MoveProblem<Int>? {
   if parent is some(to) {
     if not @order.has(to) { return :unknown(to) }
     if @is_at_or_beneath(to, node) { return :beneath_itself(node) }
+    if not @listed.has(to) { return :not_loaded(to) }
     if @is_leaf(to) and @state(to) != @state(node) { return :would_change_leaf(to) }
   }
 

@@ -112,12 +112,70 @@ test "moves don't drop the checked children of a node that hasn't loaded" {
   tree.check("west")
   tree.check("ny")
   tree = Tree<Text>.reopen(tree.save())  // west now stands for ca and wa.
-  for id in ["ny", "nj"] {
-    tree.move(id, "west") catch _ {}
-  }
+  for id in ["ny", "nj"] { expect tree.move(id, "west") fails :not_loaded("west") }
+  expect described(tree) == "include ny, include west"
 
-  tree.refresh("west", ["ca", "wa"] + tree.children("west"))
+  tree.load("west", ["ca", "wa"])
+  for id in ["ny", "nj"] { tree.move(id, "west") }
   expect tree.state("ca") == :checked and tree.state("wa") == :checked
+  expect described(tree) == "exclude nj, include west"
+}
+
+test "a node has to be listed even if it shows the same, and an empty list will do" {
+  var tree = Tree<Text>.new(["east", "west"])
+  tree.load("east", ["ny", "nj", "ct"])
+  expect tree.move("ny", "west") fails :not_loaded("west")
+  expect tree.move("west", "west") fails :beneath_itself("west")
+  expect tree.move("zed", "west") fails :unknown("zed")
+
+  tree.load("west", [])
+  tree.move("ny", "west")
+  tree.check("ny")
+  expect described(tree) == "include west"
+}
+
+test "a load or a refresh that's refused doesn't list its node" {
+  var tree = territories()
+  expect tree.load("ca", ["ny"]) fails :duplicate("ny")
+  expect tree.refresh("ca", ["ny"]) fails :duplicate("ny")
+  expect tree.move("nj", "ca") fails :not_loaded("ca")
+}
+
+test "a node stays listed, or not, however many others come and go" {
+  var tree = territories()
+  tree.load("ca", [])
+  if each(false, true) { tree.check("ca") }
+  west = tree.state("west")
+  for round in 0..1000 { tree.refresh("ny", ["a{round}", "b{round}"]) }
+  expect tree.state("west") == west
+  expect tree.move("nj", "wa") fails :not_loaded("wa")
+  tree.clear("ca")
+  tree.move("nj", "ca")
+  expect tree.children("ca") == ["nj"]
+}
+
+test "a leaf isn't listed after reopening" {
+  var tree = territories()
+  tree.load("ca", [])
+  tree.check("wa")
+  tree = Tree<Text>.reopen(tree.save())
+  expect tree.move("wa", "ca") fails :not_loaded("ca")
+}
+
+test "a node that has come back isn't listed" {
+  var tree = territories()
+  tree.load("ca", [])
+  tree.refresh("west", ["wa"])
+  tree.refresh("west", ["ca", "wa"])
+  expect tree.move("wa", "ca") fails :not_loaded("ca")
+}
+
+test "a node stays listed when its children leave, and when it moves" {
+  var tree = territories()
+  tree.refresh("ny", [])
+  tree.move("ny", "west")
+  tree.move("nj", "ny")
+  expect drawn(tree) == "[ ]east([ ]ct) [ ]west([ ]ca [ ]wa [ ]ny([ ]nj))"
 }
 
 test "a move can't check or clear the leaf that it goes under" {
@@ -126,8 +184,8 @@ test "a move can't check or clear the leaf that it goes under" {
   tree.check("west")
   tree = Tree<Text>.reopen(tree.save())  // west now stands for ca and wa.
   before = drawn(tree)
-  expect tree.move(each("bolt", "ny"), "west") fails :would_change_leaf("west")
-  expect tree.move(each("acme", "ny"), "nj") fails :would_change_leaf("nj")
+  expect tree.move(each("bolt", "ny"), "west") fails :not_loaded("west")
+  expect tree.move(each("acme", "ny"), "nj") fails :not_loaded("nj")
   expect drawn(tree) == before
 
   tree.load("west", ["ca", "wa"])
@@ -135,8 +193,9 @@ test "a move can't check or clear the leaf that it goes under" {
   expect described(tree) == "include ca, include ny, include wa"
 }
 
-test "a node can move under a leaf that shows the same" {
+test "a node can move under a listed leaf that shows the same" {
   var tree = territories()
+  for id in ["ca", "wa"] { tree.load(id, []) }
   tree.check("acme")
   tree.check("ca")
   tree.move("acme", "ca")
@@ -179,6 +238,7 @@ test "a mixed parent that loses its only child is unchecked" {
 test "a move's problem names its node" {
   expect "{MoveProblem<Int>.unknown(7)}" == "node 7 isn't in the tree"
   expect "{MoveProblem<Int>.beneath_itself(7)}" == "node 7 would be beneath itself"
+  expect "{MoveProblem<Int>.not_loaded(7)}" == "node 7's children haven't been loaded"
   expect "{MoveProblem<Int>.would_change_leaf(7)}"
     == "node 7 has no children loaded, and the move would change its box"
 }
