@@ -213,6 +213,40 @@ test "a mixed node reaches an empty region by way of a placeholder" {
   expect drawn(tree) == "[ ]east([ ]nj [ ]ct) [-]north([-]ny([x]acme [ ]bolt))"
 }
 
+test "a move that empties a region can be taken back" {
+  var tree = Tree<Text>.new(["r"])
+  tree.load("r", ["a", "b", "c", "east"])
+  tree.load("east", ["ny"])
+  tree.load("ny", ["acme", "bolt"])
+  tree.check("r")
+  tree.clear("bolt")
+  tree.move("ny", none)
+  expect described(tree) == "include acme, exclude east, include r"
+  tree.move("ny", "east")
+  expect tree.state("east") == :mixed and described(tree) == "exclude bolt, include r"
+}
+
+test "a node can move into a new region, once that's listed as empty" {
+  var tree = territories()
+  tree.check("acme")
+  tree.refresh_roots(["east", "west", "north"])
+  expect tree.move("ny", "north") fails :not_loaded("north")
+  tree.refresh("north", [])
+  tree.move("ny", "north")
+  expect tree.state("north") == :mixed and tree.state("east") == :unchecked
+  expect described(tree) == "include acme"
+}
+
+test "an emptied region keeps its last child's box, until another node moves in" {
+  var tree = territories()
+  tree.check("ny")
+  for id in ["nj", "ct", "ny"] { tree.move(id, "west") }
+  expect tree.children("east").is_empty() and tree.state("east") == :checked
+  expect described(tree) == "include east, include ny"
+  tree.move("nj", "east")
+  expect tree.state("east") == :unchecked and described(tree) == "include ny"
+}
+
 test "a parent that loses its only child keeps its box, and can be loaded" {
   var tree = territories()
   tree.check("ny")
