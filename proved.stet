@@ -51,6 +51,24 @@ pub fn save_and_reopen<Id: Key + Ordered + Copy + Owned>(original: Tree<Id>) -> 
   tree
 }
 
+// A node that has just moved can always be moved back.
+pub fn move_and_move_back<Id: Key + Ordered + Copy + Owned>(
+  edit tree: Tree<Id>,
+  id: Id,
+  from: Id?,
+  to: Id?,
+) {
+  spec before = old tree
+
+  proved require tree.parent_of(id) == from
+
+  claim succeeds == (before.move_problem(id, to) is none)
+  claim every other: Id { tree.parent_of(other) == before.parent_of(other) }
+
+  tree.move(id, to)
+  tree.move(id, from)
+}
+
 // Checking, clearing, toggling and applying keep the same nodes, so they can't disturb the tree
 // that a caller draws.
 pub proof fn same_nodes_draw_alike<Id: Key + Ordered + Copy + Owned>(a: Tree<Id>, b: Tree<Id>) {
@@ -99,6 +117,7 @@ fn make_every_call<Id: Key + Ordered + Copy + Owned>(roots: [Id], parent: Id, ch
   proof same_nodes_draw_alike(tree, original)  // A lemma has to be called for each type too.
   proof terms_follow_parents(tree, parent, Description<Id>())  // So does this one.
   restore(edit tree, original)
+  if roots.first() is some(root) { move_and_move_back(edit tree, root, none, parent) }
   tree.load(parent, children)
   _ = refresh_after_backup(edit tree, parent, children)
   for child in children { tree.move(child, parent) }

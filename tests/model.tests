@@ -256,6 +256,11 @@ fn move_both(edit tree: Tree<Int>, edit model: Model, node: Int, parent: Int?) {
       expect tree.children(other).is_empty() and tree.state(other) == before.state(other)
     }
   }
+
+  // Moving back restores every box, unless the node went under a leaf, which has now taken its box.
+  var undone = copy tree
+  undone.move(node, before.parents[node])
+  if not (parent is some(to) and before.is_leaf(to)) { expect_same_states(undone, before) }
 }
 
 fn expect_agreement(tree: Tree<Int>, model: Model) {
