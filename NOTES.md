@@ -1,10 +1,7 @@
 # Notes
 
 ## Open questions
-The ticket on moving leaves three cases open.
-1. **Should a node be movable under a leaf that shows something else?** It's refused for now. The leaf would have to show its one new child, so the move would check or clear it, against rule 17. A leaf may also stand for children that haven't loaded, as it often does after reopening, and they'd all join or leave the report with it. The cost is that a region that's really empty has to be prepared first, as README.md says.
-2. **What should a mixed node show once its only child has moved away?** A leaf can't be mixed, so it's unchecked for now. A refresh goes by the description there, but that takes as long as describing, and could check a node that nobody chose.
-3. **Is it right to refuse a move under the node itself, or under anything beneath it?** It's refused for now, since those nodes would drop out of the tree that's drawn, against rule 9.
+None.
 
 ## Rules that must always hold
 1. A box never lies about what's beneath it, whatever has been refreshed, moved or reopened. It's checked exactly when all its leaves are, and mixed exactly when only some are.
@@ -23,13 +20,15 @@ The ticket on moving leaves three cases open.
 14. Averaged over many calls, a refresh takes time only for the two lists, the nodes that leave and the boxes that change. One that adds to a mixed node, or empties a mixed node, may take as long as describing.
 15. Nodes that have left don't go on costing time or memory.
 16. A node that I move, and everything beneath it, shows what it showed before.
-17. A move doesn't check or clear any other leaf.
+17. A move doesn't check or clear any other leaf, except a listed one that it goes under, which then shows its new child.
 18. Moving an account between two small regions stays quick in a large tree.
 19. Whatever I move, a node that isn't listed stays a leaf, and no move changes its box.
+20. A node that I've just moved can always be moved back.
 
 ## Other rules
 - Loading an empty list of children leaves the node a leaf, and it can be loaded again.
 - A node that's moved goes last in its new list, even if it was in that list already.
+- A load or a refresh that's refused doesn't list its node.
 - A move that names two unknown nodes reports the one that was to move.
 - Each refresh goes by the description just before it. Nodes that leave can move the marks, so the order in which two folders are refreshed can decide whether a new file is checked.
 - `apply` accepts marks that are redundant, and doesn't remember them. A parent shows its leaves, whatever its own mark was.

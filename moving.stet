@@ -2,9 +2,8 @@
 part of tristate
 
 // Why a move was refused. It names a node that isn't in the tree, it would put a node beneath
-// itself, its new parent hasn't been loaded or refreshed, or that's a leaf whose box it would
-// change.
-pub type MoveProblem<Id> = unknown(Id) | beneath_itself(Id) | not_loaded(Id) | would_change_leaf(Id)
+// itself, or its new parent hasn't been loaded or refreshed.
+pub type MoveProblem<Id> = unknown(Id) | beneath_itself(Id) | not_loaded(Id)
 
 MoveProblem<Id: Shown> is Shown {
   fn text(self) -> Text {
@@ -12,15 +11,13 @@ MoveProblem<Id: Shown> is Shown {
       :unknown(id) => "node {id} isn't in the tree"
       :beneath_itself(id) => "node {id} would be beneath itself"
       :not_loaded(id) => "node {id}'s children haven't been loaded"
-      :would_change_leaf(id) =>
-        "node {id} has no children loaded, and the move would change its box"
     }
   }
 }
 
 // Makes a node the last child of `parent`, or the last root if that's none. It keeps its state and
-// everything beneath it. If its old parent was mixed and has no other child, that becomes
-// unchecked.
+// everything beneath it. The parent has to have been loaded or refreshed, even with an empty list.
+// If the old parent was mixed and has no other child, that becomes unchecked.
 pub fn Tree.move(edit self, id: Id, parent: Id?) fails MoveProblem<Id> {
   spec before = old self
 
@@ -29,10 +26,14 @@ pub fn Tree.move(edit self, id: Id, parent: Id?) fails MoveProblem<Id> {
   claim if succeeds { @is_move_of(before, id, parent) } else { identical(self, before) }
   claim @is_listed_like(before) and @vacancies() == before.vacancies()
 
-  // What moves shows what it did, and so does every leaf, even one that becomes the new parent.
+  // What moves shows what it did, and so does every leaf but the new parent, which shows its child.
   claim every other: Id {
-    if before.is_within(other, id) or before.is_leaf(other) { @shown(other) == before.shown(other) }
+    if before.is_within(other, id) or (before.is_leaf(other) and parent != other) {
+      @shown(other) == before.shown(other)
+    }
   }
+
+  claim if succeeds and parent is some(to) and before.is_leaf(to) { @shown(to) == before.shown(id) }
 
   // No move can reach the children that a node has yet to load.
   claim every other: Id {
@@ -51,12 +52,6 @@ pub fn Tree.move(edit self, id: Id, parent: Id?) fails MoveProblem<Id> {
     to = @ids.number_of(parent_id) else fail :unknown(parent_id)
     if not @selection.shape.accepts_move(node, to) { fail :beneath_itself(id) }
     if not @listed[to] { fail :not_loaded(parent_id) }
-
-    // A leaf would show its one new child, and so would any children that it has yet to load.
-    if @selection.shape.is_leaf(to) and @selection.states[to] != @selection.states[node] {
-      fail :would_change_leaf(parent_id)
-    }
-
     destination = to
   }
 
@@ -74,7 +69,6 @@ pub spec fn Tree.move_problem(self, id: Id, parent: Id?) -> MoveProblem<Id>? {
   if not @has(to) { return :unknown(to) }
   if @is_within(to, id) { return :beneath_itself(id) }
   if not @is_listed(to) { return :not_loaded(to) }
-  if @is_leaf(to) and @shown(to) != @shown(id) { return :would_change_leaf(to) }
   none
 }
 

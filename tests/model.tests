@@ -170,7 +170,6 @@ fn Model.move(edit self, node: Int, parent: Int?) -> MoveProblem<Int>? {
     if not @order.has(to) { return :unknown(to) }
     if @is_at_or_beneath(to, node) { return :beneath_itself(node) }
     if not @listed.has(to) { return :not_loaded(to) }
-    if @is_leaf(to) and @state(to) != @state(node) { return :would_change_leaf(to) }
   }
 
   // This only counts if the old parent becomes a leaf.
@@ -248,7 +247,7 @@ fn move_both(edit tree: Tree<Int>, edit model: Model, node: Int, parent: Int?) {
 
   tree.move(node, parent)
   for other in before.nodes() {
-    if before.is_leaf(other) or before.is_at_or_beneath(other, node) {
+    if (before.is_leaf(other) and parent != other) or before.is_at_or_beneath(other, node) {
       expect tree.state(other) == before.state(other)
     }
 

@@ -178,7 +178,7 @@ test "a node stays listed when its children leave, and when it moves" {
   expect drawn(tree) == "[ ]east([ ]ct) [ ]west([ ]ca [ ]wa [ ]ny([ ]nj))"
 }
 
-test "a move can't check or clear the leaf that it goes under" {
+test "a move can't check or clear a leaf that isn't listed" {
   var tree = territories()
   tree.check("acme")
   tree.check("west")
@@ -193,24 +193,14 @@ test "a move can't check or clear the leaf that it goes under" {
   expect described(tree) == "include ca, include ny, include wa"
 }
 
-test "a node can move under a listed leaf that shows the same" {
+test "a listed leaf shows the node that moves under it, whatever it showed before" {
   var tree = territories()
   for id in ["ca", "wa"] { tree.load(id, []) }
   tree.check("acme")
-  tree.check("ca")
+  tree.check(each("ca", "wa"))
   tree.move("acme", "ca")
   tree.move("bolt", "wa")
   expect drawn(tree) == "[ ]east([ ]ny [ ]nj [ ]ct) [-]west([x]ca([x]acme) [ ]wa([ ]bolt))"
-}
-
-test "a mixed node reaches an empty region by way of a placeholder" {
-  var tree = territories()
-  tree.check("acme")
-  tree.refresh_roots(["east", "north"])
-  tree.load("north", ["placeholder"])
-  tree.move("ny", "north")
-  tree.refresh("north", ["ny"])
-  expect drawn(tree) == "[ ]east([ ]nj [ ]ct) [-]north([-]ny([x]acme [ ]bolt))"
 }
 
 test "a move that empties a region can be taken back" {
@@ -273,6 +263,4 @@ test "a move's problem names its node" {
   expect "{MoveProblem<Int>.unknown(7)}" == "node 7 isn't in the tree"
   expect "{MoveProblem<Int>.beneath_itself(7)}" == "node 7 would be beneath itself"
   expect "{MoveProblem<Int>.not_loaded(7)}" == "node 7's children haven't been loaded"
-  expect "{MoveProblem<Int>.would_change_leaf(7)}"
-    == "node 7 has no children loaded, and the move would change its box"
 }
