@@ -4,11 +4,9 @@
 import bytes
 import json
 import tristate { Description, Mark, Saved, Tree }
+import ./support/stages { ensure, run_stage }
 
 const node_count = 1_000_000
-
-// A stage takes a few tenths of a second at most, so this leaves room for a slow or busy machine.
-const stage_limit = 10s
 
 // A comb and a broom are deep and have many leaves. The comb has one at each level, and the broom
 // has them all at the end of a long handle.
@@ -28,27 +26,6 @@ fn Shape.parent(self, node: Int) -> Int {
 
 // Ids are scrambled, so that describing has to sort them. The modulus is a prime, so none repeats.
 fn id_of(node: Int) -> Int { node * 618_031 % 1_000_003 }
-
-fn ensure(holds: Bool, what: Str) {
-  if holds { return }
-
-  // An optimized build leaves values out of a panic's message.
-  Console.print("expected that {what}")
-  panic("a check failed")
-}
-
-// Runs a stage's steps, and gives up once they've taken too long.
-fn run_stage<E>(name: Str, count: Int, step: fn(Int) fails E) fails E {
-  started = Clock.monotonic()
-  for at in 0..count {
-    step(at)
-    if at % 1000 == 0 or at == count - 1 {
-      ensure(Clock.monotonic() - started < stage_limit, "`{name}` takes under {stage_limit}")
-    }
-  }
-
-  Console.print("  {name}: {(Clock.monotonic() - started).ms()} ms")
-}
 
 fn load_tree(shape: Shape) -> Tree<Int> {
   var tree = Tree<Int>.new([id_of(0)]), batch = List<Int>()
