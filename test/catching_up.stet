@@ -1,6 +1,7 @@
 // Times refreshes that add to a mixed node or empty one, in trees of a million nodes. If each took
 // as long as describing, a stage would take a minute or more.
-import tristate { Tree }
+import random
+import tristate { State, Tree }
 import ./support/stages { ensure, run_stage }
 
 // Each of 2,000 folders has 500 files and a subfolder of two, and one file of each kind is cleared.
@@ -30,4 +31,115 @@ fn try_catching_up_after_a_reopen() {
   ensure(tree.describe() == description, "it has the same description")
 }
 
-fn main() { try_catching_up_after_a_reopen() }
+// A large subtree whose marks are a tie at every level, so that no part of it settles them. Its
+// nodes have ids from `bulk_top` up.
+type Bulk = deep | binary | wide
+
+const bulk_top = 1000
+const bulk_size = 1_000_000
+const new_file = -1
+
+// Its nodes are numbered from 0, and each has either a pair of leaves or no leaves.
+fn Bulk.children(self, node: Int) -> List<Int> {
+  pair = [bulk_size + 2 * node, bulk_size + 2 * node + 1]
+  count = bulk_size / 3
+  match self {
+    :deep => if node < count { pair + [node + 1] } else { pair }
+    :binary => if node < count / 2 { [2 * node + 1, 2 * node + 2] } else { pair }
+    :wide => if node == 0 { List.filled_by(count, n => n + 1) } else { pair }
+  }
+}
+
+// Returns a tree of just the bulk, and one of its deepest parents.
+fn load_bulk(bulk: Bulk) -> (Tree<Int>, Int) {
+  var tree = Tree<Int>.new([bulk_top]), node = 0
+  while tree.has(bulk_top + node) {
+    children = bulk.children(node)
+    tree.load(bulk_top + node, children.map(child => bulk_top + child))
+    if children[0] >= bulk_size { tree.check(bulk_top + children[0]) }
+    node += 1
+  }
+
+  (tree, bulk_top + node - 1)
+}
+
+// A small tree whose root is node 0, and in which parents have the lower numbers.
+data Sample { children: List<List<Int>>, checked: List<Int> }
+
+fn Sample.draw(edit rng: random.Rng) -> Sample {
+  var children = List.filled(8 + rng.below(24), List<Int>())
+  for node in 1..children.size { children[rng.below(node)].push(node) }
+  leaves = List.filled_by(children.size, node => node).filter(node => children[node].is_empty())
+  Sample { children, checked: leaves.filter(_ => rng.below(2) == 0) }
+}
+
+// The tree has to have node 0 already.
+fn Sample.load_into(self, edit tree: Tree<Int>) {
+  for node, children in @children { tree.load(node, children) }
+  for leaf in @checked { tree.check(leaf) }
+}
+
+// What a new child of this node has to show, going by the description alone.
+fn described_state(tree: Tree<Int>, node: Int) -> State {
+  var probe = copy tree
+  probe.refresh(node, [new_file])
+  probe.apply(tree.describe().filter((id, _) => probe.has(id)))
+  probe.state(new_file)
+}
+
+// Returns what a new child of `node` has to show, if that's the same whatever is selected in the
+// bulk. The bulk is under the sample's node `place`, or is above the sample if that's none.
+fn Sample.answer_despite_bulk(self, node: Int, place: Int?) -> State? {
+  var tree = Tree<Int>.new([0, bulk_top])
+  @load_into(edit tree)
+  if tree.state(node) != :mixed { return none }
+
+  // These four leaves stand in for the bulk. The more are checked, the more is included.
+  tree.load(bulk_top, List.filled_by(4, n => bulk_top + 1 + n))
+  if place is none { tree.move(0, bulk_top) } else { tree.move(bulk_top, place) }
+  lowest = described_state(tree, node)
+  for n in 0..4 { tree.check(bulk_top + 1 + n) }
+  if described_state(tree, node) == lowest { lowest } else { none }
+}
+
+// Joins small trees to the bulk, at any place where it can't affect the answer of a refresh.
+fn try_refreshing_near(bulk: Bulk) {
+  Console.print("small trees, joined to a {bulk.name} one")
+  var (tree, bottom) = load_bulk(bulk)
+  var rng = random.new(1), tried = 0
+  run_stage("add to a mixed node, and empty it", 20_000, _ => {
+    sample = Sample.draw(edit rng)
+    parents = List.filled_by(sample.children.size, n => n).filter(n => sample.children[n].size > 0)
+    node = parents[rng.below(parents.size)]
+    place = if rng.below(5) == 0 { none } else { some(parents[rng.below(parents.size)]) }
+    answer = sample.answer_despite_bulk(node, place) else return
+    tried += 1
+
+    tree.refresh_roots([bulk_top, 0])
+    if place is none { tree.move(0, bottom) }
+    sample.load_into(edit tree)
+    if place is not none { tree.move(bulk_top, place) }
+    children = tree.children(node)
+    for _ in 0..10 {
+      tree.refresh(node, children + [new_file])
+      ensure(tree.state(new_file) == answer, "the new file follows the description")
+      tree.refresh(node, children)
+    }
+
+    // A sample's later nodes are never above its earlier ones, so this keeps the bulk.
+    if not (place is some(parent) and parent >= node) {
+      tree.refresh(node, [])
+      ensure(tree.state(node) == answer, "the emptied node follows the description")
+    }
+
+    tree.move(if place is none { 0 } else { bulk_top }, none)
+    tree.refresh_roots([bulk_top])
+  })
+
+  ensure(tried > 5000, "many samples were tried")
+}
+
+fn main() {
+  try_catching_up_after_a_reopen() catch problem { ensure(false, "it's not so that {problem}") }
+  for bulk in Bulk.all { try_refreshing_near(bulk) }
+}

@@ -16,7 +16,7 @@ pub fn run_stage<E>(name: Str, count: Int, step: fn(Int) fails E) fails E {
   started = Clock.monotonic()
   for at in 0..count {
     step(at)
-    if at % 1000 == 0 or at == count - 1 {
+    if at < 1000 or at % 1000 == 0 or at == count - 1 {
       ensure(Clock.monotonic() - started < stage_limit, "`{name}` takes under {stage_limit}")
     }
   }
