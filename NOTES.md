@@ -17,7 +17,7 @@ None.
 11. After a refresh, a leaf is checked exactly when the description exported just before would include it. What I see is what my backup would have taken.
 12. A reopened tree shows each of its boxes as it was saved, and exports the same description.
 13. Saved data that can't be a tree is refused, and never panics.
-14. Averaged over many calls, a refresh takes time only for the two lists, the nodes that leave and the boxes that change. One that adds to a mixed node, or empties a mixed node, may take as long as describing.
+14. Averaged over many calls, a refresh takes time only for the two lists, the nodes that leave and the boxes that change. One that adds to a mixed node, or empties one, also has to find its answer, but doesn't pay for parts of the tree that can't affect that. Where the whole tree decides it, that may take as long as describing.
 15. Nodes that have left don't go on costing time or memory.
 16. A node that I move, and everything beneath it, shows what it showed before.
 17. A move doesn't check or clear any other leaf, except a listed one that it goes under, which then shows its new child.

@@ -14,8 +14,9 @@ part core/proofs/tristate
 
 import bytes { Bytes }
 import json { Json }
-import ./core/fewest { describes, fewest_marks, is_included_by_fewest, mark_count }
+import ./core/fewest { describes, fewest_marks, mark_count }
 import ./core/marks { included_nodes }
+import ./core/nearby { is_included_by_fewest }
 import ./core/numbering { Numbering }
 import ./core/selection { Selection }
 import ./core/shape { list_after_move }

@@ -6,7 +6,7 @@
 
 must only panic explicitly
 
-import ./marks { Mark, included_nodes, is_included }
+import ./marks { Mark, is_included }
 import ./selection { Selection, State }
 import ./shape { Shape }
 
@@ -44,19 +44,6 @@ pub fn fewest_marks(selection: Selection) -> List<Mark?> {
   }
 
   marks
-}
-
-// Whether the nearest of the fewest marks at or above a node is an include. Only a mixed node needs
-// them to be found.
-pub fn is_included_by_fewest(selection: Selection, node: Size) -> Bool {
-  require node < selection.shape.size()
-
-  claim result == is_picked(selection, node)
-
-  if selection.states[node] != :mixed { return selection.states[node] == :checked }
-  marks = fewest_marks(selection)
-  proof picked_marks_include(selection, marks, node)
-  included_nodes(selection.shape, marks)[node]
 }
 
 // Whether these marks include every leaf that's checked, and no other.

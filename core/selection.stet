@@ -14,7 +14,7 @@ pub fn State.of(is_checked: Bool) -> State {
 
 // How many of a node's children are in each state. It lets a change climb to the root without
 // looking at any siblings.
-data Tally { unchecked: Int = 0, mixed: Int = 0, checked: Int = 0 }
+pub data Tally { unchecked: Int = 0, mixed: Int = 0, checked: Int = 0 }
 
 fn Tally.of(state: State, count: Size) -> Tally { Tally {}.plus(state, count) }
 
@@ -59,6 +59,12 @@ pub fn Selection.new(root_count: Size) -> Selection {
     states: List.filled(root_count, State.unchecked),
     tallies: List.filled(root_count, Tally {}),
   }
+}
+
+pub fn Selection.tally(self, node: Size) -> Tally {
+  require node < @shape.size()
+
+  @tallies[node]
 }
 
 // Gives a leaf its children, which inherit its state.

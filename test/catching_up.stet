@@ -120,8 +120,9 @@ fn try_refreshing_near(bulk: Bulk) {
     sample.load_into(edit tree)
     if place is not none { tree.move(bulk_top, place) }
     children = tree.children(node)
+    longer = children + [new_file]
     for _ in 0..10 {
-      tree.refresh(node, children + [new_file])
+      tree.refresh(node, longer)
       ensure(tree.state(new_file) == answer, "the new file follows the description")
       tree.refresh(node, children)
     }
@@ -139,7 +140,27 @@ fn try_refreshing_near(bulk: Bulk) {
   ensure(tried > 5000, "many samples were tried")
 }
 
+// Here the whole tree can decide, and a search that kept going over the same ground would take
+// hours.
+fn try_refreshing_within(bulk: Bulk) {
+  Console.print("a {bulk.name} tree, tied all the way")
+  var (tree, bottom) = load_bulk(bulk)
+  run_stage("describe", 10, _ => { _ = tree.describe() })
+  for node in [bottom, bulk_top] {
+    children = tree.children(node)
+    longer = children + [new_file]
+    run_stage("add to node {node}", 10, _ => {
+      tree.refresh(node, longer)
+      ensure(tree.state(new_file) == :unchecked, "no mark is above the new file")
+      tree.refresh(node, children)
+    })
+  }
+}
+
 fn main() {
   try_catching_up_after_a_reopen() catch problem { ensure(false, "it's not so that {problem}") }
-  for bulk in Bulk.all { try_refreshing_near(bulk) }
+  for bulk in Bulk.all {
+    try_refreshing_near(bulk)
+    try_refreshing_within(bulk)
+  }
 }

@@ -1,0 +1,145 @@
+// Says whether the fewest marks include one node, from as little of the tree around it as will do.
+//
+// That's decided by the nearest node at or above it whose margin isn't a tie (see fewest.stet). A
+// node's tally puts bounds on its margin, since only its mixed children's votes are unknown, and
+// looking beneath it narrows those. Nothing is kept between calls, so a click has nothing to
+// update.
+
+must only panic explicitly
+
+import ./fewest { fewest_marks, is_picked, margin_of, vote }
+import ./marks { included_nodes }
+import ./selection { Selection }
+
+// The least and the most that a margin or a vote can be.
+data Bounds { low: Int, high: Int }
+
+// The mixed nodes that have been looked beneath, with what that showed of their margins.
+type Known = Map<Size, Bounds>
+
+// Whether the nearest of the fewest marks at or above a node is an include.
+pub fn is_included_by_fewest(selection: Selection, node: Size) -> Bool {
+  require node < selection.shape.size()
+
+  claim result == is_picked(selection, node)
+
+  if selection.states[node] != :mixed { return selection.states[node] == :checked }
+
+  // A search can't tell which way the answer lies, so each has a budget, which doubles. Then one
+  // that heads into a large subtree is cut short, and can't hide an answer that's close by.
+  var known = Known(), budget = 1
+  while budget <= selection.shape.size() {
+    invariant budget > 0 and are_known(selection, known)
+    decreases max(2 * selection.shape.size() - budget, 0)
+
+    if search(selection, edit known, node, budget) is some(answer) { return answer }
+    budget *= 2
+  }
+
+  // By now it's quicker to find all the marks.
+  marks = fewest_marks(selection)
+  proof fewest.picked_marks_include(selection, marks, node)
+  included_nodes(selection.shape, marks)[node]
+}
+
+// Climbs from a mixed node until only one answer is possible. It returns none if it finds that both
+// still are, or runs out of budget.
+fn search(selection: Selection, edit known: Known, start: Size, budget: Size) -> Bool? {
+  proved require start < selection.shape.nodes.size and selection.states[start] == :mixed
+  proved require are_known(selection, known)
+
+  claim are_known(selection, known)
+  claim if result is some(answer) { answer == is_picked(selection, start) }
+
+  var node = start, left = budget, may_include = false, may_exclude = false
+  for _ in 0..budget {
+    invariant node < selection.shape.size() and selection.states[node] == :mixed
+    invariant are_known(selection, known) and left >= 0
+    invariant is_picked(selection, start) == is_picked(selection, node)
+      or if is_picked(selection, start) { may_include } else { may_exclude }
+
+    // Half of the budget is kept for the nodes above, which may make this one's margin moot.
+    if margin_bounds(selection, known, node).is_undecided() {
+      left -= look_beneath(selection, edit known, node, left / 2)
+    }
+
+    margin = margin_bounds(selection, known, node)
+    may_include = may_include or margin.high > 1
+    may_exclude = may_exclude or margin.low < -1
+    if may_include and may_exclude { return none }
+    if margin.low > 1 or margin.high < -1 { return may_include }
+
+    // A root inherits an exclude.
+    node = selection.shape.nodes[node].parent else return if may_include { none } else { false }
+  }
+
+  none
+}
+
+// Whether it's unknown if a margin is for an include, for an exclude or is a tie.
+fn Bounds.is_undecided(self) -> Bool { @low <= 1 < @high or @low < -1 <= @high }
+
+// Narrows a mixed node's margin by visiting the nodes beneath it whose votes are unknown, a level
+// at a time. It passes over any whose children it can't afford, and returns what it spent.
+fn look_beneath(selection: Selection, edit known: Known, top: Size, budget: Size) -> Size {
+  proved require top < selection.shape.nodes.size and are_known(selection, known)
+
+  claim are_known(selection, known) and result <= budget
+
+  var spent = visit_cost(selection, top)
+  if spent > budget { return 0 }
+  var visited: List<Size> = [top], next = 0
+  while next < visited.size {
+    for child in selection.shape.nodes[visited[next]].children {
+      if selection.states[child] != :mixed { continue }
+      votes = vote_bounds(selection, known, child)
+      cost = visit_cost(selection, child)
+      if votes.low != votes.high and cost <= budget - spent {
+        spent += cost
+        visited.push(child)
+      }
+    }
+
+    next += 1
+  }
+
+  for node in reverse visited { known[node] = add_up_votes(selection, known, node) }
+  spent
+}
+
+// A mixed child has to be looked up, which takes several times as long as passing over another.
+fn visit_cost(selection: Selection, node: Size) -> Size {
+  selection.shape.nodes[node].children.size + 4 * selection.tally(node).mixed
+}
+
+fn add_up_votes(selection: Selection, known: Known, node: Size) -> Bounds {
+  var total = Bounds { low: 0, high: 0 }
+  for child in selection.shape.nodes[node].children {
+    votes = vote_bounds(selection, known, child)
+    total = Bounds { low: total.low + votes.low, high: total.high + votes.high }
+  }
+
+  total
+}
+
+fn vote_bounds(selection: Selection, known: Known, node: Size) -> Bounds {
+  match selection.states[node] {
+    :checked => Bounds { low: 1, high: 1 }
+    :unchecked => Bounds { low: -1, high: -1 }
+    :mixed => {
+      margin = margin_bounds(selection, known, node)
+      Bounds { low: margin.low.sign(), high: margin.high.sign() }
+    }
+  }
+}
+
+fn margin_bounds(selection: Selection, known: Known, node: Size) -> Bounds {
+  if known.get(node) is some(bounds) { return bounds }
+  tally = selection.tally(node)
+  settled = tally.checked - tally.unchecked
+  Bounds { low: settled - tally.mixed, high: settled + tally.mixed }
+}
+
+spec fn are_known(selection: Selection, known: Known) -> Bool {
+  every node, bounds in known { bounds.low <= margin_of(selection, node) <= bounds.high }
+}
