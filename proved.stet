@@ -66,6 +66,7 @@ pub fn move_and_move_back<Id: Key + Ordered + Copy + Owned>(
   claim every other: Id { tree.parent_of(other) == before.parent_of(other) }
 
   tree.move(id, to)
+  proof tree.can_move_back(before, id, to)
   tree.move(id, from)
 }
 

@@ -7,9 +7,11 @@
 
 must only panic explicitly
 
-import ./fewest { fewest_marks, is_picked, margin_of, vote }
+import ./fewest { child_votes, fewest_marks, is_picked, margin_of, vote }
 import ./marks { included_nodes }
-import ./selection { Selection }
+import ./selection { Selection, State, count_showing }
+
+part proofs/nearby
 
 // The least and the most that a margin or a vote can be.
 data Bounds { low: Int, high: Int }
@@ -45,16 +47,14 @@ pub fn is_included_by_fewest(selection: Selection, node: Size) -> Bool {
 // Climbs from a mixed node until only one answer is possible. It returns none if it finds that both
 // still are, or runs out of budget.
 fn search(selection: Selection, edit known: Known, start: Size, budget: Size) -> Bool? {
-  proved require start < selection.shape.nodes.size and selection.states[start] == :mixed
-  proved require are_known(selection, known)
+  proved require is_mixed(selection, start) and are_known(selection, known)
 
   claim are_known(selection, known)
   claim if result is some(answer) { answer == is_picked(selection, start) }
 
   var node = start, left = budget, may_include = false, may_exclude = false
   for _ in 0..budget {
-    invariant node < selection.shape.size() and selection.states[node] == :mixed
-    invariant are_known(selection, known) and left >= 0
+    invariant is_mixed(selection, node) and are_known(selection, known) and left >= 0
     invariant is_picked(selection, start) == is_picked(selection, node)
       or if is_picked(selection, start) { may_include } else { may_exclude }
 
@@ -82,7 +82,7 @@ fn Bounds.is_undecided(self) -> Bool { @low <= 1 < @high or @low < -1 <= @high }
 // Narrows a mixed node's margin by visiting the nodes beneath it whose votes are unknown, a level
 // at a time. It passes over any whose children it can't afford, and returns what it spent.
 fn look_beneath(selection: Selection, edit known: Known, top: Size, budget: Size) -> Size {
-  proved require top < selection.shape.nodes.size and are_known(selection, known)
+  proved require is_mixed(selection, top) and are_known(selection, known)
 
   claim are_known(selection, known) and result <= budget
 
@@ -90,7 +90,16 @@ fn look_beneath(selection: Selection, edit known: Known, top: Size, budget: Size
   if spent > budget { return 0 }
   var visited: List<Size> = [top], next = 0
   while next < visited.size {
+    invariant 0 <= next
+      and 0 <= spent <= budget
+      and every node in visited { is_mixed(selection, node) }
+    decreases budget - spent + visited.size - next
+
+    spec work_left = budget - spent + visited.size
     for child in selection.shape.nodes[visited[next]].children {
+      invariant 0 <= spent <= budget and every node in visited { is_mixed(selection, node) }
+      invariant next < visited.size and budget - spent + visited.size <= work_left
+
       if selection.states[child] != :mixed { continue }
       votes = vote_bounds(selection, known, child)
       cost = visit_cost(selection, child)
@@ -103,18 +112,35 @@ fn look_beneath(selection: Selection, edit known: Known, top: Size, budget: Size
     next += 1
   }
 
-  for node in reverse visited { known[node] = add_up_votes(selection, known, node) }
+  for node in reverse visited {
+    invariant are_known(selection, known)
+
+    known[node] = add_up_votes(selection, known, node)
+  }
+
   spent
 }
 
 // A mixed child has to be looked up, which takes several times as long as passing over another.
 fn visit_cost(selection: Selection, node: Size) -> Size {
+  proved require is_mixed(selection, node)
+
+  claim result > 0
+
   selection.shape.nodes[node].children.size + 4 * selection.tally(node).mixed
 }
 
 fn add_up_votes(selection: Selection, known: Known, node: Size) -> Bounds {
+  proved require is_mixed(selection, node) and are_known(selection, known)
+
+  claim result.has(margin_of(selection, node))
+
+  proof fewest.margin_is_sum(selection, node)
   var total = Bounds { low: 0, high: 0 }
-  for child in selection.shape.nodes[node].children {
+  for at, child in selection.shape.nodes[node].children {
+    invariant total.has(child_votes(selection, node)[..at].sum())
+    invariant -at <= total.low and total.high <= at
+
     votes = vote_bounds(selection, known, child)
     total = Bounds { low: total.low + votes.low, high: total.high + votes.high }
   }
@@ -123,6 +149,11 @@ fn add_up_votes(selection: Selection, known: Known, node: Size) -> Bounds {
 }
 
 fn vote_bounds(selection: Selection, known: Known, node: Size) -> Bounds {
+  proved require node < selection.shape.nodes.size and are_known(selection, known)
+
+  claim result.has(vote(margin_of(selection, node))) and -1 <= result.low and result.high <= 1
+
+  proof fewest.margin_follows_state(selection, node)
   match selection.states[node] {
     :checked => Bounds { low: 1, high: 1 }
     :unchecked => Bounds { low: -1, high: -1 }
@@ -134,12 +165,14 @@ fn vote_bounds(selection: Selection, known: Known, node: Size) -> Bounds {
 }
 
 fn margin_bounds(selection: Selection, known: Known, node: Size) -> Bounds {
+  proved require is_mixed(selection, node) and are_known(selection, known)
+
+  claim result.has(margin_of(selection, node))
+
   if known.get(node) is some(bounds) { return bounds }
+  proof fewest.margin_is_sum(selection, node)
+  proof votes_follow_states(selection, node, selection.shape.nodes[node].children.size)
   tally = selection.tally(node)
   settled = tally.checked - tally.unchecked
   Bounds { low: settled - tally.mixed, high: settled + tally.mixed }
-}
-
-spec fn are_known(selection: Selection, known: Known) -> Bool {
-  every node, bounds in known { bounds.low <= margin_of(selection, node) <= bounds.high }
 }

@@ -64,6 +64,8 @@ pub fn Selection.new(root_count: Size) -> Selection {
 pub fn Selection.tally(self, node: Size) -> Tally {
   require node < @shape.size()
 
+  claim is_tally_of(@states, @shape.nodes[node].children, result)
+
   @tallies[node]
 }
 

@@ -38,3 +38,28 @@ proof fn moved_by_id<Id: Key + Ordered + Copy + Owned>(
     }
   }
 }
+
+// The old parent is listed, since it had a child, and nothing at or above it has moved.
+pub proof fn Tree.can_move_back(self, before: Tree<Id>, id: Id, parent: Id?) {
+  require before.has(id), @is_move_of(before, id, parent), @is_listed_like(before)
+  claim @move_problem(id, before.parent_of(id)) is none
+
+  parent_by_id(before, id)
+  if before.parent_of(id) is some(from) { stays_outside_moved(before, self, id, parent, from) }
+}
+
+proof fn stays_outside_moved<Id: Key + Ordered + Copy + Owned>(
+  before: Tree<Id>,
+  tree: Tree<Id>,
+  id: Id,
+  parent: Id?,
+  other: Id,
+) {
+  require tree.is_move_of(before, id, parent), before.has(other), not before.is_within(other, id)
+  decreases before.depth(other)
+
+  claim not tree.is_within(other, id)
+
+  parent_by_id(before, other)
+  if before.parent_of(other) is some(above) { stays_outside_moved(before, tree, id, parent, above) }
+}

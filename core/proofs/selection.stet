@@ -6,11 +6,11 @@
 // `pub` function have one, since every user's release would then have to prove it again.
 part of selection
 
-spec fn count_showing(states: [State], nodes: [Size], state: State) -> Int {
+pub spec fn count_showing(states: [State], nodes: [Size], state: State) -> Int {
   nodes.count(node => states.get(node) == state)
 }
 
-spec fn is_tally_of(states: [State], nodes: [Size], tally: Tally) -> Bool {
+pub spec fn is_tally_of(states: [State], nodes: [Size], tally: Tally) -> Bool {
   tally.unchecked == count_showing(states, nodes, :unchecked)
     and tally.mixed == count_showing(states, nodes, :mixed)
     and tally.checked == count_showing(states, nodes, :checked)
