@@ -4,6 +4,12 @@
 # pass. Run this from the project's top. It takes about two minutes the first time.
 set -eu
 
+# Users copy the example, and a backup that matches marks by path can't follow a path that has moved.
+if grep -n '\.move("/' README.md demo/main.stet; then
+  echo "An example moves a node whose id is a path." >&2
+  exit 1
+fi
+
 package=$PWD
 project=$(mktemp -d)
 trap 'rm -rf "$project"' EXIT
