@@ -52,7 +52,7 @@ include /home
 exclude /home/bo
 checked
 checked
-checked
+mixed
 1 2 true mixed
 END
 

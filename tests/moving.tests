@@ -1,5 +1,5 @@
 import tristate { Mark, MoveProblem, Tree }
-import ./helpers { described, drawn }
+import ./helpers { described, drawn, homes }
 
 // Tree S of the ticket.
 fn territories() -> Tree<Text> {
@@ -26,6 +26,12 @@ test "the old parent shows the children that it has left" {
   tree.move("ct", "west")
   expect drawn(tree) == "[x]east([x]ny([x]acme [x]bolt) [x]nj) [ ]west([ ]ca [ ]wa [ ]ct)"
   expect described(tree) == "include east"
+}
+
+test "marks follow the tree, so a node that leaves an included parent needs no exclusion" {
+  var tree = homes()
+  tree.move("bo", none)
+  expect tree.state("bo") == :unchecked and described(tree) == "include home"
 }
 
 test "a node doesn't inherit from its new parent" {

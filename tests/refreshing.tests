@@ -20,6 +20,12 @@ test "a child that comes back is new" {
   expect tree.state("bo") == :checked
 }
 
+test "a child that's renamed is new, and forgets its exclusion" {
+  var tree = homes()
+  tree.refresh("home", ["ann", "bob", "cy", "di"])
+  expect tree.state("bob") == :checked and described(tree) == "include home"
+}
+
 fn nested() -> Tree<Text> {
   var tree = Tree<Text>.new(["r"])
   tree.load("r", ["a", "b", "c", "f"])
