@@ -232,7 +232,23 @@ fn try_turning_a_chain_over() {
   try_refreshing(edit tree, description)
 }
 
+// This follows README.md's advice on a folder whose children come in pages.
+fn try_loading_in_pages() {
+  Console.print("flat, in pages of 100")
+  var tree = Tree<Int>.new([id_of(0)]), files = List<Int>()
+  tree.check(id_of(0))
+  page_count = node_count / 100
+  run_stage("add a page", page_count, page => {
+    files.append(List.filled_by(100, n => id_of(1 + page * 100 + n)))
+    tree.refresh(id_of(0), files)
+  })
+
+  ensure(tree.children(id_of(0)) == files, "it has every page")
+  ensure(tree.state(id_of(0)) == :checked, "they arrived checked")
+}
+
 fn main() {
+  try_loading_in_pages()
   for shape in Shape.all { try_shape(shape) }
   try_clicks_above_a_large_subtree()
   try_clicks_among_many_siblings()
