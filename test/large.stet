@@ -238,9 +238,13 @@ fn try_loading_in_pages() {
   var tree = Tree<Int>.new([id_of(0)]), files = List<Int>()
   tree.check(id_of(0))
   page_count = node_count / 100
+  var shown = 0
   run_stage("add a page", page_count, page => {
     files.append(List.filled_by(100, n => id_of(1 + page * 100 + n)))
-    tree.refresh(id_of(0), files)
+    if files.size >= 2 * shown or page == page_count - 1 {
+      tree.refresh(id_of(0), files)
+      shown = files.size
+    }
   })
 
   ensure(tree.children(id_of(0)) == files, "it has every page")
