@@ -31,7 +31,6 @@ pub fn is_included_by_fewest(selection: Selection, node: Size) -> Bool {
   // that heads into a large subtree is cut short, and can't hide an answer that's close by.
   var known = Known(), budget = 1
   while budget <= selection.shape.size() {
-    invariant budget > 0 and are_known(selection, known)
     decreases max(2 * selection.shape.size() - budget, 0)
 
     if search(selection, edit known, node, budget) is some(answer) { return answer }
@@ -90,15 +89,10 @@ fn look_beneath(selection: Selection, edit known: Known, top: Size, budget: Size
   if spent > budget { return 0 }
   var visited: List<Size> = [top], next = 0
   while next < visited.size {
-    invariant 0 <= next
-      and 0 <= spent <= budget
-      and every node in visited { is_mixed(selection, node) }
     decreases budget - spent + visited.size - next
 
-    spec work_left = budget - spent + visited.size
     for child in selection.shape.nodes[visited[next]].children {
       invariant 0 <= spent <= budget and every node in visited { is_mixed(selection, node) }
-      invariant next < visited.size and budget - spent + visited.size <= work_left
 
       if selection.states[child] != :mixed { continue }
       votes = vote_bounds(selection, known, child)
@@ -112,12 +106,7 @@ fn look_beneath(selection: Selection, edit known: Known, top: Size, budget: Size
     next += 1
   }
 
-  for node in reverse visited {
-    invariant are_known(selection, known)
-
-    known[node] = add_up_votes(selection, known, node)
-  }
-
+  for node in reverse visited { known[node] = add_up_votes(selection, known, node) }
   spent
 }
 
@@ -137,10 +126,7 @@ fn add_up_votes(selection: Selection, known: Known, node: Size) -> Bounds {
 
   proof fewest.margin_is_sum(selection, node)
   var total = Bounds { low: 0, high: 0 }
-  for at, child in selection.shape.nodes[node].children {
-    invariant total.has(child_votes(selection, node)[..at].sum())
-    invariant -at <= total.low and total.high <= at
-
+  for child in selection.shape.nodes[node].children {
     votes = vote_bounds(selection, known, child)
     total = Bounds { low: total.low + votes.low, high: total.high + votes.high }
   }

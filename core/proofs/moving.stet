@@ -44,7 +44,6 @@ pub proof fn Tree.can_move_back(self, before: Tree<Id>, id: Id, parent: Id?) {
   require before.has(id), @is_move_of(before, id, parent), @is_listed_like(before)
   claim @move_problem(id, before.parent_of(id)) is none
 
-  parent_by_id(before, id)
   if before.parent_of(id) is some(from) { stays_outside_moved(before, self, id, parent, from) }
 }
 
@@ -60,6 +59,5 @@ proof fn stays_outside_moved<Id: Key + Ordered + Copy + Owned>(
 
   claim not tree.is_within(other, id)
 
-  parent_by_id(before, other)
   if before.parent_of(other) is some(above) { stays_outside_moved(before, tree, id, parent, above) }
 }

@@ -310,7 +310,6 @@ proof fn built_is_outline<Id: Key + Ordered + Copy + Owned>(
       }
   } by {
     listed_in_outline(original, saved, opened, id, saved.branches.size)
-    children_by_id(tree, id)
   }
 
   prove every id: Id {
