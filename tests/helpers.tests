@@ -1,11 +1,20 @@
 import tristate { Description, Tree }
 
-// Tree T of the ticket, whose description is "exclude bo, include home".
+// Four home folders, all checked but one. The description is "exclude bo, include home".
 pub fn homes() -> Tree<Text> {
   var tree = Tree<Text>.new(["etc", "home"])
   tree.load("home", ["ann", "bo", "cy", "di"])
   tree.check("home")
   tree.clear("bo")
+  tree
+}
+
+// Two regions with their states, of which ny has two accounts. Nothing is checked.
+pub fn territories() -> Tree<Text> {
+  var tree = Tree<Text>.new(["east", "west"])
+  tree.load("east", ["ny", "nj", "ct"])
+  tree.load("west", ["ca", "wa"])
+  tree.load("ny", ["acme", "bolt"])
   tree
 }
 

@@ -1,14 +1,5 @@
 import tristate { Mark, MoveProblem, Tree }
-import ./helpers { described, drawn, homes }
-
-// Tree S of the ticket.
-fn territories() -> Tree<Text> {
-  var tree = Tree<Text>.new(["east", "west"])
-  tree.load("east", ["ny", "nj", "ct"])
-  tree.load("west", ["ca", "wa"])
-  tree.load("ny", ["acme", "bolt"])
-  tree
-}
+import ./helpers { described, drawn, homes, territories }
 
 test "a node goes last under its new parent, with its state and everything beneath it" {
   var tree = territories()
@@ -263,6 +254,53 @@ test "a mixed parent that loses its only child is unchecked" {
   expect drawn(tree) == before
   tree.move("ny", none)
   expect drawn(tree) == "[ ]east [ ]west([ ]ca [ ]wa) [-]ny([x]acme [-]bolt([ ]b1 [x]b2))"
+}
+
+test "an empty node that's visited keeps the box of the node that moved through it" {
+  var tree = territories()
+  tree.load("ca", [])
+  tree.check("nj")
+  tree.move("nj", "ca")
+  tree.move("nj", "east")
+  expect tree.children("east") == ["ny", "ct", "nj"]
+  expect tree.children("ca").is_empty() and tree.state("ca") == :checked
+  expect described(tree) == "include ca, include nj"
+}
+
+test "applying a description doesn't change which nodes are listed" {
+  var tree = territories()
+  tree.load("ca", [])
+  tree.apply(Map.of_pairs([("west", Mark.include)]))
+  expect tree.move("nj", "wa") fails :not_loaded("wa")
+  tree.move("nj", "ca")
+  expect tree.state("ca") == :unchecked and described(tree) == "include wa"
+}
+
+test "a node that was reopened as mixed stays listed when its children move away" {
+  var tree = territories()
+  tree.check("acme")
+  tree = Tree<Text>.reopen(tree.save())
+  for id in ["bolt", "acme"] { tree.move(id, none) }
+  expect tree.children("ny").is_empty() and tree.state("ny") == :checked
+  tree.move("nj", "ny")
+  expect drawn(tree) == "[ ]east([ ]ny([ ]nj) [ ]ct) [ ]west [ ]bolt [x]acme"
+  expect described(tree) == "include acme"
+}
+
+test "a new child follows the marks above where its parent now is" {
+  var tree = territories()
+  tree.check("west")
+  tree.check("acme")
+  var swapped = copy tree
+
+  tree.move("ny", "west")
+  tree.refresh("ny", ["acme", "bolt", "core"])
+  expect tree.state("core") == :checked and described(tree) == "exclude bolt, include west"
+
+  swapped.refresh("ny", ["acme", "bolt", "core"])
+  swapped.move("ny", "west")
+  expect swapped.state("core") == :unchecked
+  expect described(swapped) == "include acme, include ca, include wa"
 }
 
 test "a move's problem names its node" {

@@ -20,6 +20,17 @@ test "a child that comes back is new" {
   expect tree.state("bo") == :checked
 }
 
+test "refreshing a reopened node with only its first page forgets its exclusions" {
+  var tree = Tree<Text>.new(["home"])
+  tree.load("home", ["ann", "bo", "cy", "di"])
+  tree.check("home")
+  tree.clear("bo")
+  tree = Tree<Text>.reopen(tree.save())
+  tree.refresh("home", ["ann"])
+  tree.refresh("home", ["ann", "bo", "cy", "di"])
+  expect tree.state("bo") == :checked and described(tree) == "include home"
+}
+
 test "a child that's renamed is new, and forgets its exclusion" {
   var tree = homes()
   tree.refresh("home", ["ann", "bob", "cy", "di"])
@@ -48,6 +59,21 @@ test "a new child of a mixed node is unchecked if no mark is above it" {
   expect described(tree) == "include x"
   tree.refresh("f", ["x", "y", "z"])
   expect tree.state("z") == :unchecked
+}
+
+test "the order of two refreshes can decide whether a new child is checked" {
+  var tree = nested()
+  tree.check("r")
+  tree.clear("y")
+  var swapped = copy tree
+
+  tree.refresh("f", ["x", "y", "z"])
+  tree.refresh("r", ["f"])
+  expect tree.state("z") == :checked and described(tree) == "include x, include z"
+
+  swapped.refresh("r", ["f"])
+  swapped.refresh("f", ["x", "y", "z"])
+  expect swapped.state("z") == :unchecked and described(swapped) == "include x"
 }
 
 test "a new child goes by the marks from before its siblings left" {

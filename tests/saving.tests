@@ -2,7 +2,7 @@ import bytes
 import codec
 import json
 import tristate { Branch, Damage, Saved, Tree }
-import ./helpers { described, drawn, homes }
+import ./helpers { described, drawn, homes, territories }
 
 fn reopened(text: Str) -> Tree<Text> { Tree<Text>.reopen(json.decode<Saved<Text>>(text)) }
 
@@ -38,6 +38,15 @@ test "a tree that was saved earlier keeps its meaning" {
     "830607d76f5f7ba10230167bae44686f6d656443616e6e42626f4263794264696343616e6e426379426469624365746344686f6d65"
   ) else panic("it's hex")
   expect bytes.try_decode<Saved<Text>>(saved) == homes().save()
+}
+
+test "an empty node is saved as a leaf, and a node that has moved is saved after its parent" {
+  var tree = territories()
+  for id in ["ca", "wa"] { tree.load(id, []) }
+  for id in ["ca", "acme"] { tree.check(id) }
+  tree.move("ny", "west")
+  expect json.encode(tree.save())
+    == `{"roots":["east","west"],"branches":[{"parent":"west","children":["ca","wa","ny"]},{"parent":"ny","children":["acme","bolt"]}],"checked":["ca","acme"]}`
 }
 
 fn reopen(roots: [Int], branches: [(Int, List<Int>)], checked: [Int]) -> Tree<Int> {
