@@ -77,8 +77,8 @@ fn Tree.replace_children(edit self, parent: Size?, children: [Id]) fails Problem
   @listed.grow_by(arrivals.size, false)
   if parent is some(node) { @listed[node] = true }
   nodes = @ids.numbers_of(children)
-  spec first = before.ids.size()
-  prove every node in first..@ids.size() { nodes.has(node) } by {
+  spec first = before.ids.issued_count()
+  prove every node in first..@ids.issued_count() { nodes.has(node) } by {
     prove children.has(arrivals[node - first])
   }
 
@@ -133,7 +133,7 @@ fn Tree.replace_children(edit self, parent: Size?, children: [Id]) fails Problem
 fn Tree.compact(edit self) fails Problem<Id> {
   claim succeeds and @looks_like(old self) and @is_compact()
 
-  if @ids.size() <= 2 * @ids.count() { return }
+  if @ids.issued_count() <= 2 * @ids.in_use_count() { return }
   whole = @outline(:listed_nodes)
   proof outline_is_tree(self, whole, :listed_nodes)
   rebuilt = Tree<Id>.build(whole)
@@ -184,8 +184,8 @@ pub spec fn Tree.is_refresh_of(self, before: Tree<Id>, parent: Id?, children: [I
     }
 }
 
-// A child stays if it's listed, and any other node stays if its parent does. A node that stays is
-// as it was, except for the refreshed node's list, and the boxes at or above that node.
+// A child stays if it's in the new list, and any other node stays if its parent does. A node that
+// stays is as it was, except for the refreshed node's list, and the boxes at or above that node.
 pub spec fn Tree.is_kept_or_gone(
   self,
   before: Tree<Id>,
@@ -207,4 +207,4 @@ pub spec fn Tree.is_kept_or_gone(
 }
 
 // Whether the nodes that have left, and still take up room, are no more than those that are there.
-pub spec fn Tree.is_compact(self) -> Bool { @vacancies() <= @ids.count() }
+pub spec fn Tree.is_compact(self) -> Bool { @vacancies() <= @ids.in_use_count() }

@@ -1,4 +1,4 @@
-// Saves what a tree's boxes show, and reopens it without listing any folder.
+// Saves what a tree's boxes show, and reopens it without reading any folder.
 part of tristate
 
 // A tree's top level and the children of its mixed nodes. It's flat, so that a tree of any depth

@@ -52,7 +52,7 @@ pub type Tree<Id: Key + Ordered + Copy + Owned> {
   // Whether each node has been loaded or refreshed, even with an empty list.
   listed: List<Bool>,
 }
-  claim @ids.size() == @selection.shape.nodes.size and @listed.size == @ids.size()
+  claim @ids.issued_count() == @selection.shape.nodes.size and @listed.size == @ids.issued_count()
   // A node that isn't listed stands for children that we haven't seen, so no others may decide its
   // box.
   claim every node, links in @selection.shape.nodes { @listed[node] or links.children.size == 0 }
@@ -199,7 +199,7 @@ pub fn Tree.describe(self) -> Description<Id> {
   }
 
   pairs.sort_with((a, b) => a.0 < b.0)
-  prove are_pairs_of(@ids, node_marks, pairs, @ids.size())
+  prove are_pairs_of(@ids, node_marks, pairs, @ids.issued_count())
   description = map_in_order(pairs)
 
   prove @marks_by_node(description) == node_marks
@@ -222,10 +222,10 @@ pub fn Tree.apply(edit self, description: Description<Id>) fails Problem<Id> {
   claim if succeeds { @has_same_nodes(old self) and @is_described_by(description) }
   claim @is_listed_like(old self)
 
-  var node_marks = List<Mark?>.filled(@ids.size(), none)
+  var node_marks = List<Mark?>.filled(@ids.issued_count(), none)
   for id, mark in description {
     invariant every done, _ in description { _rest.has(done) or @has(done) }
-    invariant every node in 0..@ids.size() {
+    invariant every node in 0..@ids.issued_count() {
       node_marks[node]
         == if @ids.id_at(node) is some(done) and not _rest.has(done) {
           description.get(done)
@@ -341,7 +341,7 @@ pub spec fn Tree.child_list(self, id: Id) -> [Id] {
 }
 
 // How many nodes have left, but still take up room.
-pub spec fn Tree.vacancies(self) -> Int { @ids.size() - @ids.count() }
+pub spec fn Tree.vacancies(self) -> Int { @ids.issued_count() - @ids.in_use_count() }
 
 pub spec fn Tree.is_leaf(self, id: Id) -> Bool {
   @ids.number_of(id) is some(node) and @selection.shape.is_leaf(node)
@@ -415,10 +415,10 @@ pub spec fn Tree.is_exported(self, id: Id) -> Bool {
 }
 
 spec fn Tree.marks_by_node(self, description: Description<Id>) -> [Mark?] {
-  claim result.size == @ids.size()
-  claim every node in 0..@ids.size() { result[node] == @mark_on(node, description) }
+  claim result.size == @ids.issued_count()
+  claim every node in 0..@ids.issued_count() { result[node] == @mark_on(node, description) }
 
-  range_list(0, @ids.size()).map(node => @mark_on(node, description))
+  range_list(0, @ids.issued_count()).map(node => @mark_on(node, description))
 }
 
 spec fn Tree.mark_on(self, node: Int, description: Description<Id>) -> Mark? {

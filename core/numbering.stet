@@ -16,16 +16,18 @@ pub type Numbering<Id: Key + Copy + Owned> {
   }
 
 pub fn Numbering.new() -> Numbering<Id> {
-  claim result.size() == 0 and result.count() == 0 and every id: Id { result.number_of(id) is none }
+  claim result.issued_count() == 0
+    and result.in_use_count() == 0
+    and every id: Id { result.number_of(id) is none }
 
   Numbering { numbers: Map(), places: [] }
 }
 
-// How many numbers have been given out.
-pub fn Numbering.size(self) -> Size { @places.size }
+// How many numbers have been given out, including those whose ids have been removed.
+pub fn Numbering.issued_count(self) -> Size { @places.size }
 
 // How many numbers still have their ids.
-pub fn Numbering.count(self) -> Size { @numbers.size }
+pub fn Numbering.in_use_count(self) -> Size { @numbers.size }
 
 pub fn Numbering.has(self, id: Id) -> Bool { @numbers.has(id) }
 
@@ -75,7 +77,7 @@ pub fn Numbering.add(edit self, batch: [Id]) {
   spec are_new = batch.all_distinct(id => id) and every id in batch { not before.has(id) }
 
   claim if are_new {
-    @size() == first + batch.size and @count() == before.count() + batch.size
+    @issued_count() == first + batch.size and @in_use_count() == before.in_use_count() + batch.size
   }
 
   claim if are_new {
@@ -88,8 +90,11 @@ pub fn Numbering.add(edit self, batch: [Id]) {
   @numbers.reserve(batch.size)
   @places.reserve(batch.size)
   for at, id in batch {
-    invariant @size() >= first
-    invariant if are_new { @size() == first + at and @count() == before.count() + at }
+    invariant @issued_count() >= first
+    invariant if are_new {
+      @issued_count() == first + at and @in_use_count() == before.in_use_count() + at
+    }
+
     invariant if are_new {
       every done in 0..at { @id_at(first + done) == batch[done] }
     }
@@ -108,10 +113,11 @@ fn Numbering.add_one(edit self, id: Id) {
   spec before = old self
   spec added = Int(not before.has(id))
 
-  claim @size() == before.size() + added and @count() == before.count() + added
-  claim before.has(id) or @id_at(before.size()) == id
+  claim @issued_count() == before.issued_count() + added
+    and @in_use_count() == before.in_use_count() + added
+  claim before.has(id) or @id_at(before.issued_count()) == id
   claim every other: Id { other == id or @number_of(other) == before.number_of(other) }
-  claim every number in 0..before.size() { @id_at(number) == before.id_at(number) }
+  claim every number in 0..before.issued_count() { @id_at(number) == before.id_at(number) }
 
   next = @numbers.size
   if @numbers.position_or_insert(id, @places.size) == next { @places.push(next) }
@@ -124,14 +130,14 @@ pub fn Numbering.remove(edit self, numbers: [Size]) {
 
   require every number in numbers { number < @places.size }
 
-  claim @size() == before.size()
-  claim every number in 0..@size() {
+  claim @issued_count() == before.issued_count()
+  claim every number in 0..@issued_count() {
     @id_at(number) == if numbers.has(number) { none } else { before.id_at(number) }
   }
 
   for at, number in numbers {
-    invariant @size() == before.size()
-    invariant every other in 0..@size() {
+    invariant @issued_count() == before.issued_count()
+    invariant every other in 0..@issued_count() {
       @id_at(other) == if numbers[..at].has(other) { none } else { before.id_at(other) }
     }
 
@@ -142,8 +148,8 @@ pub fn Numbering.remove(edit self, numbers: [Size]) {
 fn Numbering.remove_one(edit self, number: Size) {
   require number < @places.size
 
-  claim @size() == (old self).size()
-  claim every other in 0..@size() {
+  claim @issued_count() == (old self).issued_count()
+  claim every other in 0..@issued_count() {
     @id_at(other) == if other == number { none } else { (old self).id_at(other) }
   }
 

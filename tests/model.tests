@@ -357,7 +357,7 @@ test "ties are broken as README.md says, in forests of forty nodes" (seed: u64) 
 
 // Returns most of a node's children, shuffled with some other ids. Those may be new, may have left
 // earlier, or now and then may be in the tree already.
-fn random_listing(edit rng: random.Rng, model: Model, parent: Int?) -> List<Int> {
+fn random_children(edit rng: random.Rng, model: Model, parent: Int?) -> List<Int> {
   if parent is not none and rng.below(8) == 0 { return [] }
   var ids = model.children(parent).filter(_ => rng.below(5) > 0)
   for _ in 0..rng.below(5) {
@@ -393,7 +393,7 @@ test "a forest agrees with the model as it's refreshed, clicked, moved and reope
     // Refreshing a random node's parent favors those with children, and reaches the top level.
     picked = copy rng.choice(model.nodes())
     parent = if picked is some(node) and rng.below(2) == 0 { model.parents[node] } else { picked }
-    refresh_both(edit tree, edit model, parent, random_listing(edit rng, model, parent))
+    refresh_both(edit tree, edit model, parent, random_children(edit rng, model, parent))
     expect_agreement(tree, model)
 
     if rng.below(20) == 0 {

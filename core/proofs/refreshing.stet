@@ -3,7 +3,7 @@ part of tristate
 
 spec fn Tree.id_if_any(self, node: Size?) -> Id? { @ids.id_at(try node) }
 
-// Whether the erased nodes are the children that aren't listed, and everything beneath those.
+// Whether the erased nodes are the children that aren't in `nodes`, and all that's beneath those.
 spec fn Tree.loses(self, erased: [Size], parent: Size?, nodes: [Size]) -> Bool {
   (every node in erased { @ids.is_in_use(node) }) and every node, links in @selection.shape.nodes {
     if @ids.is_in_use(node) {
@@ -33,20 +33,22 @@ spec fn Tree.is_relinked(
     @root_nodes == nodes
   }
 
-  has_list and before.ids.size() <= @ids.size() and every node, links in @selection.shape.nodes {
-    if node >= before.ids.size() {
-      nodes.has(node) and links.parent == parent and links.children.size == 0
-    } else if erased.has(node) {
-      not @ids.is_in_use(node)
-    } else {
-      was = before.selection.shape.nodes[node]
-      @ids.id_at(node) == before.ids.id_at(node)
-        and links.parent == was.parent
-        and (parent == node or links.children == was.children)
-        and (@selection.states[node] == before.selection.states[node]
-          or (parent is some(top) and before.selection.shape.is_within(top, node)))
+  has_list
+    and before.ids.issued_count() <= @ids.issued_count()
+    and every node, links in @selection.shape.nodes {
+      if node >= before.ids.issued_count() {
+        nodes.has(node) and links.parent == parent and links.children.size == 0
+      } else if erased.has(node) {
+        not @ids.is_in_use(node)
+      } else {
+        was = before.selection.shape.nodes[node]
+        @ids.id_at(node) == before.ids.id_at(node)
+          and links.parent == was.parent
+          and (parent == node or links.children == was.children)
+          and (@selection.states[node] == before.selection.states[node]
+            or (parent is some(top) and before.selection.shape.is_within(top, node)))
+      }
     }
-  }
 }
 
 proof fn relinked_is_refresh<Id: Key + Ordered + Copy + Owned>(
@@ -59,7 +61,7 @@ proof fn relinked_is_refresh<Id: Key + Ordered + Copy + Owned>(
   is_checked: Bool,
 ) {
   spec parent_id = before.id_if_any(parent)
-  spec first = before.ids.size()
+  spec first = before.ids.issued_count()
 
   require if parent is some(top) { before.ids.is_in_use(top) }
   require before.can_list(parent_id, children)
@@ -67,7 +69,7 @@ proof fn relinked_is_refresh<Id: Key + Ordered + Copy + Owned>(
   require nodes.size == children.size,
     every at, node in nodes { tree.ids.id_at(node) == children[at] }
   require every at, id in children { before.has(id) == (nodes[at] < first) }
-  require every node in first..tree.ids.size() {
+  require every node in first..tree.ids.issued_count() {
     tree.selection.states[node] == State.of(is_checked)
   }
 
@@ -79,7 +81,7 @@ proof fn relinked_is_refresh<Id: Key + Ordered + Copy + Owned>(
     tree.selection.states[top] == State.of(is_checked)
   }
 
-  require if children.size == 0 or first < tree.ids.size() {
+  require if children.size == 0 or first < tree.ids.issued_count() {
     is_checked == (parent is some(top) and fewest.is_picked(before.selection, top))
   }
 
@@ -97,7 +99,7 @@ proof fn relinked_is_refresh<Id: Key + Ordered + Copy + Owned>(
   prove every id: Id {
     if before.has(id) { tree.is_kept_or_gone(before, id, parent_id, children) }
   } by {
-    node = before.rank(id)
+    node = before.node_number(id)
     prove (before.parent_of(id) == parent_id)
       == (before.selection.shape.nodes[node].parent == parent)
     if not erased.has(node) {
@@ -212,7 +214,10 @@ pub proof fn Tree.refresh_follows_description(
       included_by_id(self, id, description)
     } else if parent != id {
       if parent is some(top) {
-        before.selection.shape.only_leaf_is_within_leaf(before.rank(top), before.rank(id))
+        before.selection.shape.only_leaf_is_within_leaf(
+          before.node_number(top),
+          before.node_number(id),
+        )
       }
     }
   }

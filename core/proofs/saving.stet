@@ -38,12 +38,12 @@ proof fn outlined_by_number<Id: Key + Ordered + Copy + Owned>(
   node: Size,
   opened: Opened,
 ) {
-  require node < tree.ids.size()
+  require node < tree.ids.issued_count()
 
   spec parent = tree.selection.shape.nodes[node].parent
 
   claim if tree.ids.id_at(node) is some(id) {
-    tree.rank(id) == node
+    tree.node_number(id) == node
       and tree.opens(id, opened) == tree.is_open(node, opened)
       and tree.is_outlined(id, opened)
         == (if parent is some(its) { tree.is_open(its, opened) } else { true })
@@ -117,7 +117,7 @@ proof fn all_are_outlined<Id: Key + Ordered + Copy + Owned>(
   done: [Size],
 ) {
   require tree.has_outlined(branches, checked, opened, done)
-  require every node in 0..tree.ids.size() { done.has(node) }
+  require every node in 0..tree.ids.issued_count() { done.has(node) }
 
   claim every id: Id {
     has_branch(branches, id, branches.size) == tree.opens(id, opened)
@@ -176,7 +176,7 @@ proof fn checked_leaves<Id: Key + Ordered + Copy + Owned>(tree: Tree<Id>, checke
   claim tree.shown(id) == State.of(checked.has(id))
 
   prove every top in checked { tree.is_within(id, top) == (id == top) } by {
-    tree.selection.shape.only_leaf_is_within_leaf(tree.rank(id), tree.rank(top))
+    tree.selection.shape.only_leaf_is_within_leaf(tree.node_number(id), tree.node_number(top))
   }
 }
 
@@ -193,7 +193,7 @@ proof fn built_shows_saved<Id: Key + Ordered + Copy + Owned>(saved: Saved<Id>, t
 }
 
 // What an outline says of one id, in its roots and its first `count` branches.
-proof fn listed_in_outline<Id: Key + Ordered + Copy + Owned>(
+proof fn place_in_outline<Id: Key + Ordered + Copy + Owned>(
   original: Tree<Id>,
   saved: Saved<Id>,
   opened: Opened,
@@ -226,15 +226,15 @@ proof fn outline_is_tree<Id: Key + Ordered + Copy + Owned>(
 
   prove every at in 0..saved.branches.size { saved.can_load(at) } by {
     branch = saved.branches[at]
-    listed_in_outline(original, saved, opened, branch.parent, at)
+    place_in_outline(original, saved, opened, branch.parent, at)
     children_by_id(original, branch.parent)
     prove every child in branch.children { not saved.lists(child, at) } by {
-      listed_in_outline(original, saved, opened, child, at)
+      place_in_outline(original, saved, opened, child, at)
     }
   }
 
   prove every id in saved.checked { saved.lists(id, saved.branches.size) } by {
-    listed_in_outline(original, saved, opened, id, saved.branches.size)
+    place_in_outline(original, saved, opened, id, saved.branches.size)
   }
 }
 
@@ -275,7 +275,7 @@ proof fn outline_has_same_state<Id: Key + Ordered + Copy + Owned>(
     if tree.is_leaf(leaf) { tree.shown(leaf) == original.shown(leaf) }
   }
 
-  decreases tree.ids.size() - tree.depth(id)
+  decreases tree.ids.issued_count() - tree.depth(id)
 
   claim tree.shown(id) == original.shown(id)
 
@@ -309,7 +309,7 @@ proof fn built_is_outline<Id: Key + Ordered + Copy + Owned>(
           and (tree.is_leaf(id) or tree.child_list(id) == original.child_list(id))
       }
   } by {
-    listed_in_outline(original, saved, opened, id, saved.branches.size)
+    place_in_outline(original, saved, opened, id, saved.branches.size)
   }
 
   prove every id: Id {
@@ -343,18 +343,18 @@ proof fn reopened_votes_alike<Id: Key + Ordered + Copy + Owned>(
   id: Id,
 ) {
   require tree.is_reopened(original), tree.has(id)
-  decreases tree.ids.size() - tree.depth(id)
+  decreases tree.ids.issued_count() - tree.depth(id)
 
-  spec margin = fewest.margin_of(tree.selection, tree.rank(id))
-  spec original_margin = fewest.margin_of(original.selection, original.rank(id))
+  spec margin = fewest.margin_of(tree.selection, tree.node_number(id))
+  spec original_margin = fewest.margin_of(original.selection, original.node_number(id))
 
   claim fewest.vote(margin) == fewest.vote(original_margin)
   claim tree.shown(id) != :mixed or margin == original_margin
 
-  fewest.margin_follows_state(original.selection, original.rank(id))
+  fewest.margin_follows_state(original.selection, original.node_number(id))
   if tree.shown(id) == :mixed {
-    votes = fewest.child_votes(tree.selection, tree.rank(id))
-    original_votes = fewest.child_votes(original.selection, original.rank(id))
+    votes = fewest.child_votes(tree.selection, tree.node_number(id))
+    original_votes = fewest.child_votes(original.selection, original.node_number(id))
     votes_by_id(tree, id)
     votes_by_id(original, id)
     prove every at, child in tree.child_list(id) { votes[at] == original_votes[at] } by {
@@ -368,14 +368,14 @@ proof fn reopened_votes_alike<Id: Key + Ordered + Copy + Owned>(
 proof fn votes_by_id<Id: Key + Ordered + Copy + Owned>(tree: Tree<Id>, id: Id) {
   require tree.has(id), not tree.is_leaf(id)
 
-  spec votes = fewest.child_votes(tree.selection, tree.rank(id))
+  spec votes = fewest.child_votes(tree.selection, tree.node_number(id))
 
-  claim fewest.margin_of(tree.selection, tree.rank(id)) == votes.sum()
+  claim fewest.margin_of(tree.selection, tree.node_number(id)) == votes.sum()
   claim votes.size == tree.child_list(id).size and every at, child in tree.child_list(id) {
-    votes[at] == fewest.vote(fewest.margin_of(tree.selection, tree.rank(child)))
+    votes[at] == fewest.vote(fewest.margin_of(tree.selection, tree.node_number(child)))
   }
 
-  fewest.margin_is_sum(tree.selection, tree.rank(id))
+  fewest.margin_is_sum(tree.selection, tree.node_number(id))
 }
 
 proof fn reopened_is_exported_alike<Id: Key + Ordered + Copy + Owned>(

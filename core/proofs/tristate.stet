@@ -35,8 +35,8 @@ spec fn are_pairs_of<Id: Key + Ordered + Copy + Owned>(
   pairs: [(Id, Mark)],
   count: Int,
 ) -> Bool {
-  0 <= count <= ids.size()
-    and node_marks.size == ids.size()
+  0 <= count <= ids.issued_count()
+    and node_marks.size == ids.issued_count()
     and (every pair in pairs {
       ids.number_of(pair.0) is some(node) and node_marks[node] == pair.1
     })
@@ -52,7 +52,7 @@ pub proof fn Tree.description_decides_states(self, other: Tree<Id>, description:
 
   described_by_id(self, description)
   described_by_id(other, description)
-  prove every node in 0..@ids.size() {
+  prove every node in 0..@ids.issued_count() {
     @selection.states[node] == other.selection.states[node]
   } by {
     @selection.leaves_decide_states(other.selection, node)
@@ -76,17 +76,17 @@ proof fn children_by_id<Id: Key + Ordered + Copy + Owned>(tree: Tree<Id>, id: Id
 }
 
 // A node's number, or -1.
-spec fn Tree.rank(self, id: Id) -> Int {
-  claim -1 <= result < @ids.size() and (result >= 0) == @has(id)
+spec fn Tree.node_number(self, id: Id) -> Int {
+  claim -1 <= result < @ids.issued_count() and (result >= 0) == @has(id)
 
   @ids.number_of(id) else -1
 }
 
 // An induction up or down the tree counts by this.
 spec fn Tree.depth(self, id: Id) -> Int {
-  claim 0 <= result <= @ids.size()
+  claim 0 <= result <= @ids.issued_count()
 
-  @selection.shape.depth(@rank(id))
+  @selection.shape.depth(@node_number(id))
 }
 
 proof fn parent_by_id<Id: Key + Ordered + Copy + Owned>(tree: Tree<Id>, id: Id) {
@@ -108,7 +108,7 @@ proof fn state_by_id<Id: Key + Ordered + Copy + Owned>(tree: Tree<Id>, id: Id, s
     (tree.shown(id) == state) == every child in tree.child_list(id) { tree.shown(child) == state }
   }
 
-  node = tree.rank(id)
+  node = tree.node_number(id)
   if not tree.is_leaf(id) { tree.selection.shows_its_children(node, state) }
 }
 
@@ -135,5 +135,5 @@ proof fn exported_by_id<Id: Key + Ordered + Copy + Owned>(
   require tree.exports(description), tree.has(id)
   claim tree.is_included_by(id, description) == tree.is_exported(id)
 
-  fewest.picked_marks_include(tree.selection, tree.marks_by_node(description), tree.rank(id))
+  fewest.picked_marks_include(tree.selection, tree.marks_by_node(description), tree.node_number(id))
 }
