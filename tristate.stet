@@ -134,7 +134,7 @@ pub fn Tree.load(edit self, parent: Id, children: [Id]) fails Problem<Id> {
   if not @selection.shape.is_leaf(node) { fail :already_loaded(parent) }
   ensure_no_duplicate(children, id => @has(id))
   @ids.add(children)
-  @selection.add_children(node, children.size)
+  @selection.add_children(node, children.size, @selection.states[node] == :checked)
   @listed.grow_by(children.size, false)
   @listed[node] = true
 }

@@ -7,7 +7,7 @@ test "each node gets the same answer as from all the marks" (seed: u64, spare_ro
   for _ in 0..rng.below(40) {
     parent = leaves.swap_remove(rng.below(leaves.size))
     first = selection.shape.size()
-    selection.add_children(parent, 1 + rng.below(4))
+    selection.add_children(parent, 1 + rng.below(4), is_checked: false)
     for child in first..selection.shape.size() { leaves.push(child) }
   }
 

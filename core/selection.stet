@@ -69,21 +69,23 @@ pub fn Selection.tally(self, node: Size) -> Tally {
   @tallies[node]
 }
 
-// Gives a leaf its children, which inherit its state.
-pub fn Selection.add_children(edit self, parent: Size, count: Size) {
-  require parent < @shape.size() and @shape.is_leaf(parent)
+// Adds leaves at the end of a node's list. They have to show what it does unless it's mixed, so no
+// box changes.
+pub fn Selection.add_children(edit self, parent: Size, count: Size, is_checked: Bool) {
+  require parent < @shape.size() and @states[parent] != State.of(not is_checked)
   spec first = old @states.size
 
   claim @states.size == first + count and @states[..first] == old @states
-  claim every child in first..first + count { @states[child] == @states[parent] }
+  claim every child in first..first + count { @states[child] == State.of(is_checked) }
   claim @shape.extends(old @shape, parent, count)
 
-  state = @states[parent]
+  state = State.of(is_checked)
   @shape.add_children(parent, count)
   @states.grow_by(count, state)
-  @tallies[parent] = Tally.of(state, count)
+  @tallies[parent] = @tallies[parent].plus(state, count)
   @tallies.grow_by(count, Tally {})
   proof kept_tallies(old @shape, old @states, @shape, @states)
+  proof extended_tally(old @shape, old @states, @shape, @states, parent, count, state)
 }
 
 // Adds leaves that have no parent.

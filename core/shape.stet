@@ -105,18 +105,22 @@ pub fn Shape.top_down(self) -> List<Size> {
   order
 }
 
-// Gives a leaf its children, which take the next `count` numbers.
+// Adds leaves at the end of a node's list, which take the next `count` numbers.
 pub fn Shape.add_children(edit self, parent: Size, count: Size) {
-  require parent < @nodes.size and @is_leaf(parent)
+  require parent < @nodes.size
 
   claim @extends(old self, parent, count)
 
   first = @nodes.size
   @nodes.grow_by(count, Links { parent })
-  @nodes[parent].children = List.filled_by(count, offset => first + offset)
+  @nodes[parent].children.append(List.filled_by(count, offset => first + offset))
 
   // The proof can do without this, but then takes a long search.
-  prove every child in first..first + count { @nodes[parent].children[child - first] == child }
+  spec kept = (old @nodes)[parent].children.size
+  prove every child in first..first + count {
+    @nodes[parent].children[kept + child - first] == child
+  }
+
   proof leaves_make_no_cycle(old @nodes, @nodes)
 }
 
@@ -345,15 +349,21 @@ pub spec fn Shape.is_within(self, node: Int, top: Int) -> Bool {
     or (0 <= node < @nodes.size and @nodes[node].parent is some(parent) and @is_within(parent, top))
 }
 
-// Whether this is an earlier shape in which `parent` has been given `count` children.
+// Whether this is an earlier shape in which `parent` has been given `count` more children.
 pub spec fn Shape.extends(self, earlier: Shape, parent: Int, count: Int) -> Bool {
   first = earlier.nodes.size
   0 <= parent < first
     and @nodes.size == first + count
     and count >= 0
     and @nodes[parent].parent == earlier.nodes[parent].parent
-    and @nodes[parent].children.size == count
-    and (every offset, child in @nodes[parent].children { child == first + offset })
+    and is_extended(@nodes[parent].children, earlier.nodes[parent].children, first, count)
     and (every node in 0..first { node == parent or @nodes[node] == earlier.nodes[node] })
     and every child in first..first + count { @nodes[child].parent == parent and @is_leaf(child) }
+}
+
+// Whether a list is an earlier one, followed by `count` numbers from `first` up.
+pub spec fn is_extended(list: [Size], earlier: [Size], first: Int, count: Int) -> Bool {
+  list.size == earlier.size + count and every at, node in list {
+    node == if at < earlier.size { earlier[at] } else { first + at - earlier.size }
+  }
 }

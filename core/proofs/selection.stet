@@ -80,6 +80,31 @@ proof fn kept_tallies(earlier: Shape, before: [State], shape: Shape, states: [St
   }
 }
 
+// New children add to their own state's count in their parent's tally, and to no other.
+proof fn extended_tally(
+  earlier: Shape,
+  before: [State],
+  shape: Shape,
+  states: [State],
+  parent: Size,
+  count: Size,
+  added: State,
+) {
+  require shape.extends(earlier, parent, count), before.size == earlier.nodes.size
+  require states.size == shape.nodes.size, states[..before.size] == before
+  require every node in before.size..states.size { states[node] == added }
+
+  spec kept = earlier.nodes[parent].children
+  spec children = shape.nodes[parent].children
+
+  claim every state: State {
+    count_showing(states, children, state)
+      == count_showing(before, kept, state) + if state == added { count } else { 0 }
+  }
+
+  prove children == kept + children[kept.size..]
+}
+
 spec fn has_same_counts(
   states: [State],
   nodes: [Size],
