@@ -44,7 +44,8 @@ pub fn Tree.refresh_roots(edit self, roots: [Id]) fails Problem<Id> {
   proof refresh_survives(before, replaced, self, none, roots)
 }
 
-// With no parent, the children are the roots.
+// Adds the children that are new, and then keeps just those that were given. With no parent, the
+// children are the roots.
 fn Tree.replace_children(edit self, parent: Size?, children: [Id]) fails Problem<Id> {
   spec before = old self
   spec parent_id = before.id_if_any(parent)
@@ -59,10 +60,7 @@ fn Tree.replace_children(edit self, parent: Size?, children: [Id]) fails Problem
 
   claim if succeeds { @is_refresh_of(before, parent_id, children) }
 
-  prove every id: Id {
-    @is_elsewhere(id, parent) == (@has(id) and @parent_of(id) != parent_id)
-  }
-
+  proof elsewhere_by_id(self, parent)
   ensure_no_duplicate(children, id => @is_elsewhere(id, parent))
   arrivals = children.filter(id => not @has(id))
 
@@ -71,61 +69,45 @@ fn Tree.replace_children(edit self, parent: Size?, children: [Id]) fails Problem
     and (not arrivals.is_empty() or children.is_empty())
     and is_included_by_fewest(@selection, node)
 
-  prove arrivals.all_distinct(id => id)
-  @ids.add(arrivals)
-  @selection.add_roots(arrivals.size, is_checked)
-  @listed.grow_by(arrivals.size, false)
-  if parent is some(node) { @listed[node] = true }
-  nodes = @ids.numbers_of(children)
-  spec first = before.ids.issued_count()
-  prove every node in first..@ids.issued_count() { nodes.has(node) } by {
-    prove children.has(arrivals[node - first])
-  }
+  @add_children(parent, arrivals, is_checked)
+  spec grown = self
+  @keep_children(parent, @ids.numbers_of(children), is_checked)
+  proof both_steps_refresh(before, grown, self, parent_id, children, arrivals, is_checked)
+}
 
-  prove every node in nodes {
-    node >= first
-      or (before.ids.is_in_use(node) and before.selection.shape.nodes[node].parent == parent)
-  }
+// Keeps just these of a node's children, or of the roots, in this order. The others leave, with
+// everything beneath them. A node that keeps none shows `is_checked`.
+fn Tree.keep_children(edit self, parent: Size?, kept: [Size], is_checked: Bool) {
+  spec before = old self
 
-  spec grown = @selection
-  earlier = if parent is some(node) {
-    @selection.set_children(node, nodes, is_checked)
+  proved require @can_keep(parent, kept)
+
+  claim @has_kept(before, before.id_if_any(parent), before.ids.ids_at(kept), is_checked)
+
+  leaving = if parent is some(node) {
+    @selection.keep_children(node, kept, is_checked)
   } else {
-    replace(edit @root_nodes, nodes)
+    keep_roots(edit @root_nodes, kept)
   }
 
-  staying = Set.of(nodes)
-  leaving = earlier.filter(node => not staying.has(node))
-  prove every node: Size {
-    leaving.has(node)
-      == (before.ids.is_in_use(node)
-        and before.selection.shape.nodes[node].parent == parent
-        and not nodes.has(node))
-  }
-
-  spec linked = @selection.shape
-
+  spec relinked = @selection.shape
   erased = @selection.erase_trees(leaving)
-  proof if parent is some(node) {
-    linked.adoption_keeps_ancestors(grown.shape, node, nodes)
-    linked.is_outside_trees(leaving, erased, node)
-    grown.shape.same_ancestors(before.selection.shape, node)
-  }
-
-  prove every node in nodes { not erased.has(node) }
-  prove before.loses(erased, parent, nodes)
-  prove every node in 0..first {
-    before.ids.is_in_use(node)
-      or (@selection.shape.is_alone(node) and @selection.states[node] == :unchecked)
-  } by {
-    if parent is some(top) and not before.ids.is_in_use(node) {
-      before.selection.shape.only_leaf_is_within_leaf(top, node)
-    }
-  }
-
   @ids.remove(erased)
-  prove @is_relinked(before, parent, nodes, erased)
-  proof relinked_is_refresh(before, self, parent, children, nodes, erased, is_checked)
+  proof only_left_out_are_erased(before, relinked, parent, kept, leaving, erased)
+  proof kept_by_id(before, self, parent, kept, erased, is_checked)
+}
+
+// Returns the roots that aren't kept.
+fn keep_roots(edit roots: List<Size>, kept: [Size]) -> List<Size> {
+  claim roots == kept
+  claim every node: Size {
+    result.has(node) == ((old roots).has(node) and not kept.has(node))
+  }
+
+  staying = Set.of(kept)
+  var leaving = replace(edit roots, kept)
+  leaving.retain(root => not staying.has(root))
+  leaving
 }
 
 // Once most numbers belong to nodes that have left, this builds a new tree without them. That costs

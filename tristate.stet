@@ -19,7 +19,7 @@ import ./core/marks { included_nodes }
 import ./core/nearby { is_included_by_fewest }
 import ./core/numbering { Numbering }
 import ./core/selection { Selection }
-import ./core/shape { list_after_move }
+import ./core/shape { Shape, is_extended, list_after_move, push_range }
 
 // What a node's box shows: `:checked` if all its leaves are checked, `:unchecked` if none is, and
 // otherwise `:mixed`. A node whose children haven't loaded counts as a leaf.
@@ -133,10 +133,7 @@ pub fn Tree.load(edit self, parent: Id, children: [Id]) fails Problem<Id> {
   node = @node_of(parent)
   if not @selection.shape.is_leaf(node) { fail :already_loaded(parent) }
   ensure_no_duplicate(children, id => @has(id))
-  @ids.add(children)
-  @selection.add_children(node, children.size, @selection.states[node] == :checked)
-  @listed.grow_by(children.size, false)
-  @listed[node] = true
+  @add_children(node, children, is_checked: @selection.states[node] == :checked)
 }
 
 // Checks a node and everything beneath it.
@@ -276,6 +273,31 @@ pub fn Tree.children(self, id: Id) -> List<Id> fails Problem<Id> {
 
 fn Tree.node_of(self, id: Id) -> Size fails Problem<Id> {
   @ids.number_of(id) else fail :unknown(id)
+}
+
+// Puts new leaves at the end of a node's list, and makes that node listed. With no parent, they're
+// roots, and are unchecked. No other box changes.
+inline fn Tree.add_children(edit self, parent: Size?, arrivals: [Id], is_checked: Bool) {
+  spec before = old self
+
+  proved require @can_gain(parent, arrivals, is_checked)
+
+  claim @has_gained(before, before.id_if_any(parent), arrivals, is_checked)
+  claim @vacancies() == before.vacancies()
+  claim @id_if_any(parent) == before.id_if_any(parent)
+
+  first = @ids.issued_count()
+  @ids.add(arrivals)
+  @listed.grow_by(arrivals.size, false)
+  if parent is some(node) {
+    @selection.add_children(node, arrivals.size, is_checked)
+    @listed[node] = true
+  } else {
+    @selection.add_roots(arrivals.size)
+    push_range(edit @root_nodes, first, @ids.issued_count())
+  }
+
+  proof gained_by_id(before, self, parent, arrivals, is_checked)
 }
 
 // This is `Map.of_pairs`, whose own claims don't say that it keeps the order.

@@ -74,7 +74,7 @@ pub fn Numbering.numbers_of(self, ids: [Id]) -> List<Size> {
 pub fn Numbering.add(edit self, batch: [Id]) {
   spec before = old self
   spec first = old @places.size
-  spec are_new = batch.all_distinct(id => id) and every id in batch { not before.has(id) }
+  spec are_new = before.are_new(batch)
 
   claim if are_new {
     @issued_count() == first + batch.size and @in_use_count() == before.in_use_count() + batch.size
@@ -157,6 +157,11 @@ fn Numbering.remove_one(edit self, number: Size) {
   id = copy @numbers.key_at(place)
   @numbers.swap_remove(id)
   if place < @numbers.size { @places[@numbers.value_at(place)] = place }  // It filled the gap.
+}
+
+// Whether a batch has no id twice, and none that has a number.
+pub spec fn Numbering.are_new(self, batch: [Id]) -> Bool {
+  batch.all_distinct(id => id) and every id in batch { not @numbers.has(id) }
 }
 
 pub spec fn Numbering.id_at(self, number: Int) -> Id? {

@@ -72,7 +72,7 @@ pub fn Selection.tally(self, node: Size) -> Tally {
 // Adds leaves at the end of a node's list. They have to show what it does unless it's mixed, so no
 // box changes.
 pub fn Selection.add_children(edit self, parent: Size, count: Size, is_checked: Bool) {
-  require parent < @shape.size() and @states[parent] != State.of(not is_checked)
+  require parent < @shape.size() and (count == 0 or @states[parent] != State.of(not is_checked))
   spec first = old @states.size
 
   claim @states.size == first + count and @states[..first] == old @states
@@ -88,8 +88,8 @@ pub fn Selection.add_children(edit self, parent: Size, count: Size, is_checked: 
   proof extended_tally(old @shape, old @states, @shape, @states, parent, count, state)
 }
 
-// Adds leaves that have no parent.
-pub fn Selection.add_roots(edit self, count: Size, is_checked: Bool) {
+// Adds unchecked leaves that have no parent.
+pub fn Selection.add_roots(edit self, count: Size) {
   spec before = old self
   spec first = old @states.size
 
@@ -98,18 +98,16 @@ pub fn Selection.add_roots(edit self, count: Size, is_checked: Bool) {
     @shape.nodes[node] == before.shape.nodes[node] and @states[node] == before.states[node]
   }
 
-  claim every node in first..first + count {
-    @shape.is_alone(node) and @states[node] == State.of(is_checked)
-  }
+  claim every node in first..first + count { @shape.is_alone(node) and @states[node] == :unchecked }
 
   @shape.add_roots(count)
-  @states.grow_by(count, State.of(is_checked))
+  @states.grow_by(count, State.unchecked)
   @tallies.grow_by(count, Tally {})
 }
 
-// Replaces a node's children as `Shape.set_children` does. With none, it shows `is_checked`.
+// Keeps some of a node's children as `Shape.keep_children` does. With none, it shows `is_checked`.
 // allow(slow-guard): the call goes through the same list anyway.
-pub fn Selection.set_children(
+pub fn Selection.keep_children(
   edit self,
   parent: Size,
   children: [Size],
@@ -119,21 +117,24 @@ pub fn Selection.set_children(
 
   require @shape.accepts_children(parent, children)
 
-  claim result == before.shape.nodes[parent].children
-  claim @shape.has_adopted(before.shape, parent, children)
+  claim every node: Size {
+    result.has(node) == before.shape.is_left_out(node, parent, children)
+  }
+
+  claim @shape.has_kept(before.shape, parent, children)
   claim if children.is_empty() { @states[parent] == State.of(is_checked) }
   claim every node in 0..@shape.size() {
     before.shape.is_within(parent, node) or @states[node] == before.states[node]
   }
 
   was = @states[parent]
-  earlier = @shape.set_children(parent, children)
+  left_out = @shape.keep_children(parent, children)
   tally = Tally.count(@states, children)
   @tallies[parent] = tally
   @states[parent] = if children.is_empty() { State.of(is_checked) } else { tally.parent_state() }
-  proof @shape.adoption_keeps_ancestors(before.shape, parent, children)
+  proof @shape.ancestors_are_kept(before.shape, parent, children)
   update_ancestors(@shape, edit @states, edit @tallies, parent, was)
-  earlier
+  left_out
 }
 
 // Makes a node the last child of a parent, or a root if there's none.

@@ -113,7 +113,7 @@ pub fn Shape.add_children(edit self, parent: Size, count: Size) {
 
   first = @nodes.size
   @nodes.grow_by(count, Links { parent })
-  @nodes[parent].children.append(List.filled_by(count, offset => first + offset))
+  push_range(edit @nodes[parent].children, first, @nodes.size)
 
   // The proof can do without this, but then takes a long search.
   spec kept = (old @nodes)[parent].children.size
@@ -136,23 +136,25 @@ pub fn Shape.add_roots(edit self, count: Size) {
   proof leaves_make_no_cycle(old @nodes, @nodes)
 }
 
+// Whether these are some of a node's children, with none twice.
 pub fn Shape.accepts_children(self, parent: Size, children: [Size]) -> Bool {
-  claim result == @can_adopt(parent, children)
+  claim result == @can_keep(parent, children)
 
-  parent < @nodes.size and Set.of(children).size == children.size and children.all(child => {
-    links = @nodes.get(child) else return false
-    links.parent == parent or (child != parent and links.parent is none and @is_leaf(child))
-  })
+  parent < @nodes.size
+    and Set.of(children).size == children.size
+    and children.all(child => @nodes.get(child)?.parent == parent)
 }
 
-// Replaces a node's children with some of them and some nodes that are alone, and returns the list
-// that it had. A child that's left out becomes a root.
-internal fn Shape.set_children(edit self, parent: Size, children: [Size]) -> List<Size> {
-  proved require @can_adopt(parent, children)
+// Keeps just these of a node's children, in this order. It returns the others, which become roots.
+internal fn Shape.keep_children(edit self, parent: Size, children: [Size]) -> List<Size> {
+  proved require @can_keep(parent, children)
 
-  claim result == (old @nodes)[parent].children and @has_adopted(old self, parent, children)
+  claim @has_kept(old self, parent, children)
+  claim every node: Size {
+    result.has(node) == (old self).is_left_out(node, parent, children)
+  }
 
-  earlier = replace(edit @nodes[parent].children, children)
+  var earlier = replace(edit @nodes[parent].children, children)
   spec before = @nodes
   for at, child in earlier {
     invariant every node, links in @nodes {
@@ -171,15 +173,11 @@ internal fn Shape.set_children(edit self, parent: Size, children: [Size]) -> Lis
           == if children[..at].has(node) { some(parent) } else { orphaned[node].parent }
     }
 
-    invariant if @is_numbered_top_down {
-      old @is_numbered_top_down and every done in children[..at] { parent < done }
-    }
-
     @nodes[child].parent = parent
-    if child < parent { @is_numbered_top_down = false }
   }
 
   proof leaves_make_no_cycle(old @nodes, @nodes)
+  earlier.retain(child => @nodes[child].parent is none)
   earlier
 }
 
@@ -240,6 +238,26 @@ internal fn Shape.erase_trees(edit self, roots: [Size]) -> List<Size> {
   erased
 }
 
+// Adds the numbers in `first..end` to a list.
+pub inline fn push_range(edit list: List<Size>, first: Size, end: Size) {
+  require first <= end
+
+  claim is_extended(list, old list, first, end - first)
+  claim every node: Size {
+    list.has(node) == ((old list).has(node) or first <= node < end)
+  }
+
+  list.reserve_exact(end - first)  // Most lists never grow again, so spare room would be wasted.
+  for node in first..end {
+    invariant is_extended(list, old list, first, node - first)
+    invariant every other: Size {
+      list.has(other) == ((old list).has(other) or first <= other < node)
+    }
+
+    list.push(node)
+  }
+}
+
 // Each node is one deeper than its parent, which can't be so all the way around a cycle.
 spec fn has_no_cycle(nodes: [Links]) -> Bool {
   every child, links in nodes {
@@ -285,11 +303,15 @@ pub spec fn Shape.is_alone(self, node: Int) -> Bool {
   0 <= node < @nodes.size and @nodes[node].parent is none and @nodes[node].children.size == 0
 }
 
-pub spec fn Shape.can_adopt(self, parent: Size, children: [Size]) -> Bool {
-  parent < @nodes.size and children.all_distinct(child => child) and every child in children {
-    child < @nodes.size
-      and (@nodes[child].parent == parent or (child != parent and @is_alone(child)))
-  }
+pub spec fn Shape.can_keep(self, parent: Size, children: [Size]) -> Bool {
+  parent < @nodes.size
+    and children.all_distinct(child => child)
+    and every child in children { child < @nodes.size and @nodes[child].parent == parent }
+}
+
+// Whether a node is a child of this parent, but isn't one of those that are kept.
+pub spec fn Shape.is_left_out(self, node: Int, parent: Size?, kept: [Size]) -> Bool {
+  0 <= node < @nodes.size and @nodes[node].parent == parent and not kept.has(node)
 }
 
 pub spec fn Shape.can_move(self, node: Size, parent: Size?) -> Bool {
@@ -310,19 +332,13 @@ pub spec fn list_after_move<T: Exact>(list: [T], moved: T, is_destination: Bool)
   if is_destination { others + [moved] } else { others }
 }
 
-// Whether this is an earlier shape in which `parent` has had its children replaced.
-pub spec fn Shape.has_adopted(self, earlier: Shape, parent: Size, children: [Size]) -> Bool {
+// Whether this is an earlier shape in which `parent` has kept just these of its children.
+pub spec fn Shape.has_kept(self, earlier: Shape, parent: Size, children: [Size]) -> Bool {
   @nodes.size == earlier.nodes.size and every node, links in @nodes {
     was = earlier.nodes[node]
     links.children == (if node == parent { children } else { was.children })
       and links.parent
-        == if children.has(node) {
-          some(parent)
-        } else if was.parent == parent {
-          none
-        } else {
-          was.parent
-        }
+        == if earlier.is_left_out(node, parent, children) { none } else { was.parent }
   }
 }
 

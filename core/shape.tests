@@ -15,7 +15,8 @@ test "children that are added go after those that a node has" {
 
 test "a parent comes before its children, whatever their numbers are" {
   var shape = Shape.new(5)
-  _ = shape.set_children(4, [2])
-  _ = shape.set_children(2, [3, 0])
+  shape.attach(2, 4)
+  shape.attach(3, 2)
+  shape.attach(0, 2)
   expect shape.top_down() == [4, 2, 0, 1, 3]
 }

@@ -123,16 +123,12 @@ pub proof fn Shape.same_ancestors(self, other: Shape, node: Int) {
   if other.nodes[node].parent is some(parent) { @same_ancestors(other, parent) }
 }
 
-// Replacing a node's children doesn't change what's above it.
-pub proof fn Shape.adoption_keeps_ancestors(self, before: Shape, parent: Size, children: [Size]) {
-  require before.can_adopt(parent, children), @has_adopted(before, parent, children)
+// Leaving out some of a node's children doesn't change what's above it.
+pub proof fn Shape.ancestors_are_kept(self, before: Shape, parent: Size, children: [Size]) {
+  require before.can_keep(parent, children), @has_kept(before, parent, children)
 
   claim every top: Int { @is_within(parent, top) == before.is_within(parent, top) }
   claim every child in before.nodes[parent].children { not @is_within(parent, child) }
-
-  prove every child in children { not before.is_within(parent, child) } by {
-    if before.is_alone(child) { before.only_leaf_is_within_leaf(parent, child) }
-  }
 
   @same_ancestors(before, parent)
 }

@@ -82,6 +82,8 @@ spec fn Tree.node_number(self, id: Id) -> Int {
   @ids.number_of(id) else -1
 }
 
+spec fn Tree.id_if_any(self, node: Size?) -> Id? { @ids.id_at(try node) }
+
 // An induction up or down the tree counts by this.
 spec fn Tree.depth(self, id: Id) -> Int {
   claim 0 <= result <= @ids.issued_count()
@@ -136,4 +138,83 @@ proof fn exported_by_id<Id: Key + Ordered + Copy + Owned>(
   claim tree.is_included_by(id, description) == tree.is_exported(id)
 
   fewest.picked_marks_include(tree.selection, tree.marks_by_node(description), tree.node_number(id))
+}
+
+// Whether these ids are new, and can join a list in this state without changing any box.
+spec fn Tree.can_gain(self, parent: Size?, arrivals: [Id], is_checked: Bool) -> Bool {
+  @ids.are_new(arrivals)
+    and if parent is some(node) {
+      @ids.id_at(node) is not none
+        and (arrivals.size == 0
+          or @selection.states.get(node)
+            != if is_checked { State.unchecked } else { State.checked })
+    } else {
+      not is_checked
+    }
+}
+
+// Whether this is an earlier tree with some new leaves at the end of one list.
+spec fn Tree.has_gained(
+  self,
+  before: Tree<Id>,
+  parent: Id?,
+  arrivals: [Id],
+  is_checked: Bool,
+) -> Bool {
+  @root_list() == list_after_gain(before.root_list(), arrivals, parent is none) and every id: Id {
+    @is_listed(id) == (parent == id or before.is_listed(id))
+      and @child_list(id) == list_after_gain(before.child_list(id), arrivals, parent == id)
+      and if arrivals.has(id) {
+        @shown(id) == State.of(is_checked) and @parent_of(id) == parent
+      } else {
+        @shown(id) == before.shown(id) and @parent_of(id) == before.parent_of(id)
+      }
+  }
+}
+
+spec fn list_after_gain<T: Exact>(list: [T], arrivals: [T], is_destination: Bool) -> [T] {
+  if is_destination { list + arrivals } else { list }
+}
+
+proof fn gained_by_id<Id: Key + Ordered + Copy + Owned>(
+  before: Tree<Id>,
+  tree: Tree<Id>,
+  parent: Size?,
+  arrivals: [Id],
+  is_checked: Bool,
+) {
+  spec first = before.ids.issued_count()
+  spec parent_id = before.id_if_any(parent)
+  spec root_count = if parent is none { arrivals.size } else { 0 }
+
+  require before.can_gain(parent, arrivals, is_checked)
+  require tree.ids.issued_count() == first + arrivals.size
+  require every at, id in arrivals { tree.ids.id_at(first + at) == id }
+  require is_extended(tree.root_nodes, before.root_nodes, first, root_count)
+  require every node, links in tree.selection.shape.nodes {
+    if node < first {
+      was = before.selection.shape.nodes[node]
+      child_count = if parent == node { arrivals.size } else { 0 }
+      tree.ids.id_at(node) == before.ids.id_at(node)
+        and tree.selection.states[node] == before.selection.states[node]
+        and tree.listed[node] == (parent == node or before.listed[node])
+        and links.parent == was.parent
+        and is_extended(links.children, was.children, first, child_count)
+    } else {
+      tree.selection.states[node] == State.of(is_checked)
+        and not tree.listed[node]
+        and links.parent == parent
+    }
+  }
+
+  claim tree.has_gained(before, parent_id, arrivals, is_checked)
+
+  prove every id: Id {
+    arrivals.has(id) or tree.ids.number_of(id) == before.ids.number_of(id)
+  }
+
+  prove tree.root_list() == list_after_gain(before.root_list(), arrivals, parent is none)
+  prove every id: Id {
+    tree.child_list(id) == list_after_gain(before.child_list(id), arrivals, parent_id == id)
+  }
 }
