@@ -110,20 +110,6 @@ fn keep_roots(edit roots: List<Size>, kept: [Size]) -> List<Size> {
   leaving
 }
 
-// Once most numbers belong to nodes that have left, this builds a new tree without them. That costs
-// a constant amount for each node that has left since the last time.
-fn Tree.compact(edit self) fails Problem<Id> {
-  claim succeeds and @looks_like(old self) and @is_compact()
-
-  if @ids.issued_count() <= 2 * @ids.in_use_count() { return }
-  whole = @outline(:listed_nodes)
-  proof outline_is_tree(self, whole, :listed_nodes)
-  rebuilt = Tree<Id>.build(whole)
-  proof built_is_outline(self, whole, :listed_nodes, rebuilt)
-  proof whole_outline_looks_alike(self, rebuilt)
-  self = rebuilt
-}
-
 fn Tree.is_elsewhere(self, id: Id, parent: Size?) -> Bool {
   @ids.number_of(id) is some(node) and @selection.shape.nodes[node].parent != parent
 }
@@ -187,6 +173,3 @@ pub spec fn Tree.is_kept_or_gone(
     and (parent == id or @child_list(id) == before.child_list(id))
     and (@shown(id) == before.shown(id) or (parent is some(top) and before.is_within(top, id)))
 }
-
-// Whether the nodes that have left, and still take up room, are no more than those that are there.
-pub spec fn Tree.is_compact(self) -> Bool { @vacancies() <= @ids.in_use_count() }

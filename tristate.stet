@@ -4,9 +4,11 @@ pub module
 
 must terminate
 
+part compacting
 part moving
 part refreshing
 part saving
+part core/proofs/compacting
 part core/proofs/moving
 part core/proofs/refreshing
 part core/proofs/saving

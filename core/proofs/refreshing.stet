@@ -221,38 +221,6 @@ proof fn both_steps_refresh<Id: Key + Ordered + Copy + Owned>(
   }
 }
 
-// Whether two trees have the same nodes and boxes, however those are numbered.
-spec fn Tree.looks_like(self, other: Tree<Id>) -> Bool {
-  @root_list() == other.root_list() and every id: Id {
-    @has(id) == other.has(id)
-      and @is_leaf(id) == other.is_leaf(id)
-      and @is_listed(id) == other.is_listed(id)
-      and @shown(id) == other.shown(id)
-      and @parent_of(id) == other.parent_of(id)
-      and @child_list(id) == other.child_list(id)
-  }
-}
-
-proof fn whole_outline_looks_alike<Id: Key + Ordered + Copy + Owned>(
-  original: Tree<Id>,
-  tree: Tree<Id>,
-) {
-  require tree.is_outline_of(original, :listed_nodes)
-  claim tree.looks_like(original)
-
-  prove every id: Id {
-    tree.has(id) == original.has(id)
-      and tree.is_leaf(id) == original.is_leaf(id)
-      and tree.is_listed(id) == original.is_listed(id)
-      and tree.shown(id) == original.shown(id)
-      and tree.parent_of(id) == original.parent_of(id)
-      and tree.child_list(id) == original.child_list(id)
-  } by {
-    parent_by_id(original, id)
-    children_by_id(original, id)
-  }
-}
-
 proof fn refresh_survives<Id: Key + Ordered + Copy + Owned>(
   before: Tree<Id>,
   replaced: Tree<Id>,

@@ -114,6 +114,40 @@ proof fn state_by_id<Id: Key + Ordered + Copy + Owned>(tree: Tree<Id>, id: Id, s
   if not tree.is_leaf(id) { tree.selection.shows_its_children(node, state) }
 }
 
+// If a tree has the top part of another, and its leaves show what they do there, so do all its
+// nodes.
+proof fn same_leaves_show_alike<Id: Key + Ordered + Copy + Owned>(
+  original: Tree<Id>,
+  tree: Tree<Id>,
+  id: Id,
+) {
+  require tree.has(id)
+  require every other: Id {
+    if tree.is_leaf(other) {
+      tree.shown(other) == original.shown(other)
+    } else if tree.has(other) {
+      original.has(other)
+        and not original.is_leaf(other)
+        and tree.child_list(other) == original.child_list(other)
+    }
+  }
+
+  decreases tree.ids.issued_count() - tree.depth(id)
+
+  claim tree.shown(id) == original.shown(id)
+
+  if not tree.is_leaf(id) {
+    prove every child in tree.child_list(id) { tree.shown(child) == original.shown(child) } by {
+      same_leaves_show_alike(original, tree, child)
+    }
+
+    state_by_id(tree, id, :checked)
+    state_by_id(tree, id, :unchecked)
+    state_by_id(original, id, :checked)
+    state_by_id(original, id, :unchecked)
+  }
+}
+
 proof fn included_by_id<Id: Key + Ordered + Copy + Owned>(
   tree: Tree<Id>,
   id: Id,
