@@ -34,7 +34,25 @@ Damage<Id: Shown> is Shown {
 pub fn Tree.save(self) -> Saved<Id> {
   claim @is_saved_as(result)
 
-  @outline(:mixed_nodes)
+  var branches = List<Branch<Id>>(), checked = List<Id>()
+  order = @selection.shape.top_down()
+  for at, node in order {
+    invariant @has_saved(branches, checked, order[..at])
+
+    proof one_more_saved(self, branches, checked, order, at)
+    proof saved_by_number(self, node)
+    links = @selection.shape.nodes[node]
+    if links.parent is some(parent) and @selection.states[parent] != :mixed { continue }
+    match @selection.states[node] {
+      :mixed =>
+        branches.push(Branch { parent: @ids.id_of(node), children: @ids.ids_of(links.children) })
+      :checked => checked.push(@ids.id_of(node))
+      :unchecked => {}
+    }
+  }
+
+  proof all_are_saved(self, branches, checked, order)
+  Saved { roots: @roots(), branches, checked }
 }
 
 // Makes a tree of just the nodes that were saved. Those that aren't mixed are leaves that aren't
@@ -60,12 +78,12 @@ pub fn Tree.reopen(saved: Saved<Id>) -> Tree<Id> fails Damage<Id> {
   prove every original: Tree<Id> {
     if original.is_saved_as(saved) { saved.is_tree() }
   } by {
-    outline_is_tree(original, saved, :mixed_nodes)
+    saved_is_tree(original, saved)
   }
 
   tree = {
     ensure_no_duplicate(saved.checked, _ => false)
-    Tree<Id>.build(saved)
+    Tree<Id>.from_saved(saved)
   } catch problem {
     match problem {
       :unknown(id) => fail :unknown(id)
@@ -76,7 +94,7 @@ pub fn Tree.reopen(saved: Saved<Id>) -> Tree<Id> fails Damage<Id> {
   prove every original: Tree<Id> {
     if original.is_saved_as(saved) { tree.is_reopened(original) }
   } by {
-    built_is_outline(original, saved, :mixed_nodes, tree)
+    built_is_reopened(original, saved, tree)
   }
 
   prove every original: Tree<Id> {
@@ -101,46 +119,10 @@ fn Tree.is_mixed(self, id: Id) -> Bool {
   @ids.number_of(id) is some(node) and @selection.states[node] == :mixed
 }
 
-// Which nodes have their children in an outline.
-type Opened = mixed_nodes | listed_nodes
-
-fn Tree.is_open(self, node: Size, opened: Opened) -> Bool {
-  require node < @selection.shape.size()
-
-  match opened {
-    :mixed_nodes => @selection.states[node] == :mixed
-    :listed_nodes => @listed[node] and @ids.is_in_use(node)
-  }
-}
-
-fn Tree.outline(self, opened: Opened) -> Saved<Id> {
-  claim @has_outline(result, opened)
-
-  var branches = List<Branch<Id>>(), checked = List<Id>()
-  order = @selection.shape.top_down()
-  for at, node in order {
-    invariant @has_outlined(branches, checked, opened, order[..at])
-
-    links = @selection.shape.nodes[node]
-    proof one_more_outlined(self, branches, checked, opened, order, at)
-    proof outlined_by_number(self, node, opened)
-    if links.parent is some(parent) and not @is_open(parent, opened) { continue }
-    is_open = @is_open(node, opened)
-    if is_open {
-      branches.push(Branch { parent: @ids.id_of(node), children: @ids.ids_of(links.children) })
-    }
-
-    if (not is_open or links.children.is_empty()) and @selection.states[node] == :checked {
-      checked.push(@ids.id_of(node))
-    }
-  }
-
-  proof all_are_outlined(self, branches, checked, opened, order)
-  Saved { roots: @roots(), branches, checked }
-}
-
-// This takes linear time, since a box only ever goes from unchecked to mixed to checked.
-fn Tree.build(saved: Saved<Id>) -> Tree<Id> fails Problem<Id> {
+// Makes a tree by loading each branch and then checking each leaf. Unlike `reopen`, it doesn't ask
+// whether the branches come out mixed. It takes linear time, since a box only ever goes from
+// unchecked to mixed to checked.
+fn Tree.from_saved(saved: Saved<Id>) -> Tree<Id> fails Problem<Id> {
   claim succeeds == saved.is_tree()
   claim if succeeds {
     result.has_nodes_of(saved) and result.has_checked(saved.checked)
@@ -150,13 +132,13 @@ fn Tree.build(saved: Saved<Id>) -> Tree<Id> fails Problem<Id> {
 
   var tree = Tree<Id>.new(saved.roots)
   for at, branch in saved.branches {
-    invariant every done in 0..at { saved.can_load(done) }
+    invariant every done in 0..at { saved.can_load_branch(done) }
     invariant tree.has_loaded(saved, at) and tree.vacancies() == 0
     invariant every id: Id { not tree.has(id) or tree.shown(id) == :unchecked }
 
     spec before = tree
     proof children_by_id(tree, branch.parent)
-    prove saved.can_load(at)
+    prove saved.can_load_branch(at)
       == (tree.is_leaf(branch.parent)
         and branch.children.all_distinct(id => id)
         and every child in branch.children { not tree.has(child) })
@@ -181,33 +163,33 @@ fn Tree.build(saved: Saved<Id>) -> Tree<Id> fails Problem<Id> {
 
 // The claims above are written in terms of these definitions.
 
+// Whether a node is a root or the child of a mixed node. Just those are saved.
+spec fn Tree.saves(self, id: Id) -> Bool {
+  @has(id) and if @parent_of(id) is some(parent) { @shown(parent) == :mixed }
+}
+
+spec fn Tree.saves_as_checked(self, id: Id) -> Bool { @saves(id) and @shown(id) == :checked }
+
 // Whether this is the value that saving the tree should give.
-pub spec fn Tree.is_saved_as(self, saved: Saved<Id>) -> Bool { @has_outline(saved, :mixed_nodes) }
+pub spec fn Tree.is_saved_as(self, saved: Saved<Id>) -> Bool {
+  saved.roots == @root_list()
+    and @are_branches(saved.branches)
+    and saved.checked.all_distinct(id => id)
+    and every id: Id {
+      has_branch(saved.branches, id, saved.branches.size) == (@shown(id) == :mixed)
+        and saved.checked.has(id) == @saves_as_checked(id)
+    }
+}
 
 // Whether this tree has just the original's roots and its mixed nodes' children, as they were.
 pub spec fn Tree.is_reopened(self, original: Tree<Id>) -> Bool {
-  @is_outline_of(original, :mixed_nodes)
-}
-
-spec fn Tree.opens(self, id: Id, opened: Opened) -> Bool {
-  match opened {
-    :mixed_nodes => @shown(id) == :mixed
-    :listed_nodes => @is_listed(id)
-  }
-}
-
-spec fn Tree.is_outlined(self, id: Id, opened: Opened) -> Bool {
-  @has(id) and if @parent_of(id) is some(parent) { @opens(parent, opened) }
-}
-
-spec fn Tree.is_outline_of(self, original: Tree<Id>, opened: Opened) -> Bool {
   @root_list() == original.root_list() and every id: Id {
-    @has(id) == original.is_outlined(id, opened)
+    @has(id) == original.saves(id)
       and if @has(id) {
         @shown(id) == original.shown(id)
           and @parent_of(id) == original.parent_of(id)
-          and @is_listed(id) == original.opens(id, opened)
-          and if original.opens(id, opened) {
+          and @is_listed(id) == (original.shown(id) == :mixed)
+          and if original.shown(id) == :mixed {
             @child_list(id) == original.child_list(id)
           } else {
             @is_leaf(id)
@@ -216,20 +198,10 @@ spec fn Tree.is_outline_of(self, original: Tree<Id>, opened: Opened) -> Bool {
   }
 }
 
-spec fn Tree.has_outline(self, saved: Saved<Id>, opened: Opened) -> Bool {
-  saved.roots == @root_list()
-    and @are_branches(saved.branches, opened)
-    and saved.checked.all_distinct(id => id)
-    and every id: Id {
-      has_branch(saved.branches, id, saved.branches.size) == @opens(id, opened)
-        and saved.checked.has(id) == @is_checked_leaf(id, opened)
-    }
-}
-
-// Whether these are the lists of different open nodes, each after the list that has its parent.
-spec fn Tree.are_branches(self, branches: [Branch<Id>], opened: Opened) -> Bool {
+// Whether these are the lists of different mixed nodes, each after the list that has its parent.
+spec fn Tree.are_branches(self, branches: [Branch<Id>]) -> Bool {
   every at, branch in branches {
-    @opens(branch.parent, opened)
+    @shown(branch.parent) == :mixed
       and branch.children == @child_list(branch.parent)
       and not has_branch(branches, branch.parent, at)
       and if @parent_of(branch.parent) is some(above) { has_branch(branches, above, at) }
@@ -245,52 +217,52 @@ spec fn has_branch<Id: Key + Ordered + Copy + Owned>(
   any at, branch in branches { at < count and branch.parent == id }
 }
 
-// Whether a node is one of the outline's leaves, and is checked.
-spec fn Tree.is_checked_leaf(self, id: Id, opened: Opened) -> Bool {
-  @is_outlined(id, opened) and (not @opens(id, opened) or @is_leaf(id)) and @shown(id) == :checked
-}
-
 // Whether no id has two places in the data, and every id that it refers to has one.
 pub spec fn Saved.is_tree(self) -> Bool {
   @roots.all_distinct(id => id)
-    and (every at in 0..@branches.size { @can_load(at) })
-    and every id in @checked { @lists(id, @branches.size) }
+    and (every at in 0..@branches.size { @can_load_branch(at) })
+    and every id in @checked { @has_node(id, @branches.size) }
 }
 
 // What the data says that a node shows, or none if it has no such node.
 pub spec fn Saved.shown(self, id: Id) -> State? {
-  if not @lists(id, @branches.size) { return none }
-  if @fills(id, @branches.size) { State.mixed } else { State.of(@checked.has(id)) }
+  if not @has_node(id, @branches.size) { return none }
+  if @gives_children(id, @branches.size) { State.mixed } else { State.of(@checked.has(id)) }
 }
 
 pub spec fn Tree.has_nodes_of(self, saved: Saved<Id>) -> Bool {
   @has_loaded(saved, saved.branches.size)
 }
 
-// These four are about the roots and the first `count` branches.
-
-spec fn Saved.lists(self, id: Id, count: Int) -> Bool {
+// Whether an id is a root, or is a child in one of the first `count` branches.
+spec fn Saved.has_node(self, id: Id, count: Int) -> Bool {
   @roots.has(id) or any at, branch in @branches { at < count and branch.children.has(id) }
 }
 
-spec fn Saved.fills(self, id: Id, count: Int) -> Bool {
+// Whether one of the first `count` branches gives this node at least one child.
+spec fn Saved.gives_children(self, id: Id, count: Int) -> Bool {
   any at, branch in @branches {
     at < count and branch.parent == id and branch.children.size > 0
   }
 }
 
-spec fn Saved.can_load(self, count: Int) -> Bool {
-  next = @branches.get(count) else return false
-  @lists(next.parent, count)
-    and not @fills(next.parent, count)
-    and next.children.all_distinct(id => id)
-    and every child in next.children { not @lists(child, count) }
+// Whether `load` would accept this branch after the earlier ones. Its parent has to be a leaf by
+// then, and its children have to be new.
+spec fn Saved.can_load_branch(self, at: Int) -> Bool {
+  branch = @branches.get(at) else return false
+  @has_node(branch.parent, at)
+    and not @gives_children(branch.parent, at)
+    and branch.children.all_distinct(id => id)
+    and every child in branch.children { not @has_node(child, at) }
 }
 
+// Whether this tree's nodes and lists are just the roots and the first `count` branches.
 spec fn Tree.has_loaded(self, saved: Saved<Id>, count: Int) -> Bool {
   @root_list() == saved.roots
-    and (every id: Id { @has(id) == saved.lists(id, count) })
-    and (every id: Id { (@child_list(id).size > 0) == saved.fills(id, count) })
+    and (every id: Id { @has(id) == saved.has_node(id, count) })
+    and (every id: Id {
+      (@child_list(id).size > 0) == saved.gives_children(id, count)
+    })
     and (every id: Id { @is_listed(id) == has_branch(saved.branches, id, count) })
     and every at, branch in saved.branches {
       if at < count and branch.children.size > 0 { @child_list(branch.parent) == branch.children }

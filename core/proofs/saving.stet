@@ -1,4 +1,4 @@
-// Why building an outline gives back the nodes that it was made from. Nothing here is compiled.
+// Why reopening gives back the nodes that were saved. Nothing here is compiled.
 part of tristate
 
 // Whether the leaves that are checked are just those within these nodes.
@@ -16,79 +16,64 @@ spec fn Tree.has_mixed_parents(self, saved: Saved<Id>, count: Int) -> Bool {
   }
 }
 
-// Whether these are the outline's branches and checked leaves, among just the nodes that are done.
-spec fn Tree.has_outlined(
-  self,
-  branches: [Branch<Id>],
-  checked: [Id],
-  opened: Opened,
-  done: [Size],
-) -> Bool {
+// Whether these are the branches and checked leaves to save, among just the nodes that are done.
+spec fn Tree.has_saved(self, branches: [Branch<Id>], checked: [Id], done: [Size]) -> Bool {
   opaque
 
-  @are_branches(branches, opened) and checked.all_distinct(id => id) and every id: Id {
+  @are_branches(branches) and checked.all_distinct(id => id) and every id: Id {
     is_done = @ids.number_of(id) is some(node) and done.has(node)
-    has_branch(branches, id, branches.size) == (is_done and @opens(id, opened))
-      and checked.has(id) == (is_done and @is_checked_leaf(id, opened))
+    has_branch(branches, id, branches.size) == (is_done and @shown(id) == :mixed)
+      and checked.has(id) == (is_done and @saves_as_checked(id))
   }
 }
 
-proof fn outlined_by_number<Id: Key + Ordered + Copy + Owned>(
-  tree: Tree<Id>,
-  node: Size,
-  opened: Opened,
-) {
+proof fn saved_by_number<Id: Key + Ordered + Copy + Owned>(tree: Tree<Id>, node: Size) {
   require node < tree.ids.issued_count()
 
   spec parent = tree.selection.shape.nodes[node].parent
 
   claim if tree.ids.id_at(node) is some(id) {
     tree.node_number(id) == node
-      and tree.opens(id, opened) == tree.is_open(node, opened)
-      and tree.is_outlined(id, opened)
-        == (if parent is some(its) { tree.is_open(its, opened) } else { true })
-      and (tree.is_outlined(id, opened) or not tree.opens(id, opened))
+      and tree.shown(id) == tree.selection.states[node]
+      and tree.saves(id)
+        == (if parent is some(its) { tree.selection.states[its] == :mixed } else { true })
+      and (tree.saves(id) or tree.shown(id) != :mixed)
   } else {
-    not tree.is_open(node, opened) and tree.selection.states[node] != :checked
+    tree.selection.states[node] == :unchecked
   }
 }
 
-// What a node's turn adds to an outline, which may be a branch, a checked leaf, both or neither.
-proof fn one_more_outlined<Id: Key + Ordered + Copy + Owned>(
+// A node's turn saves a branch, a checked leaf or nothing.
+proof fn one_more_saved<Id: Key + Ordered + Copy + Owned>(
   tree: Tree<Id>,
   branches: [Branch<Id>],
   checked: [Id],
-  opened: Opened,
   order: [Size],
   at: Int,
 ) {
   require tree.selection.shape.is_top_down(order), 0 <= at < order.size
-  require tree.has_outlined(branches, checked, opened, order[..at])
+  require tree.has_saved(branches, checked, order[..at])
 
   spec done = order[..at + 1]
   spec next = tree.ids.id_at(order[at])
 
   claim every branch: Branch<Id> {
     if next == branch.parent
-        and tree.opens(branch.parent, opened)
+        and tree.shown(branch.parent) == :mixed
         and branch.children == tree.child_list(branch.parent) {
-      if tree.is_checked_leaf(branch.parent, opened) {
-        tree.has_outlined(branches + [branch], checked + [branch.parent], opened, done)
-      } else {
-        tree.has_outlined(branches + [branch], checked, opened, done)
-      }
+      tree.has_saved(branches + [branch], checked, done)
     }
   } by {
-    outlined_by_number(tree, order[at], opened)
+    saved_by_number(tree, order[at])
     has_one_more_branch(branches, branch)
   }
 
-  claim if next is some(id) and tree.is_checked_leaf(id, opened) and not tree.opens(id, opened) {
-    tree.has_outlined(branches, checked + [id], opened, done)
+  claim if next is some(id) and tree.saves_as_checked(id) {
+    tree.has_saved(branches, checked + [id], done)
   }
 
-  claim (next is some(id) and (tree.opens(id, opened) or tree.is_checked_leaf(id, opened)))
-    or tree.has_outlined(branches, checked, opened, done)
+  claim (next is some(id) and (tree.shown(id) == :mixed or tree.saves_as_checked(id)))
+    or tree.has_saved(branches, checked, done)
 
   tree.selection.shape.place_in_order(order, at)
 }
@@ -109,21 +94,20 @@ proof fn has_one_more_branch<Id: Key + Ordered + Copy + Owned>(
   }
 }
 
-proof fn all_are_outlined<Id: Key + Ordered + Copy + Owned>(
+proof fn all_are_saved<Id: Key + Ordered + Copy + Owned>(
   tree: Tree<Id>,
   branches: [Branch<Id>],
   checked: [Id],
-  opened: Opened,
   done: [Size],
 ) {
-  require tree.has_outlined(branches, checked, opened, done)
+  require tree.has_saved(branches, checked, done)
   require every node in 0..tree.ids.issued_count() { done.has(node) }
 
   claim every id: Id {
-    has_branch(branches, id, branches.size) == tree.opens(id, opened)
+    has_branch(branches, id, branches.size) == (tree.shown(id) == :mixed)
   }
 
-  claim every id: Id { checked.has(id) == tree.is_checked_leaf(id, opened) }
+  claim every id: Id { checked.has(id) == tree.saves_as_checked(id) }
 }
 
 proof fn one_more_branch<Id: Key + Ordered + Copy + Owned>(
@@ -192,19 +176,18 @@ proof fn built_shows_saved<Id: Key + Ordered + Copy + Owned>(saved: Saved<Id>, t
   }
 }
 
-// What an outline says of one id, in its roots and its first `count` branches.
-proof fn place_in_outline<Id: Key + Ordered + Copy + Owned>(
+// What a saved tree says of one id, in its roots and its first `count` branches.
+proof fn place_in_saved<Id: Key + Ordered + Copy + Owned>(
   original: Tree<Id>,
   saved: Saved<Id>,
-  opened: Opened,
   id: Id,
   count: Int,
 ) {
-  require original.has_outline(saved, opened), 0 <= count <= saved.branches.size
+  require original.is_saved_as(saved), 0 <= count <= saved.branches.size
 
-  claim saved.fills(id, count)
+  claim saved.gives_children(id, count)
     == (has_branch(saved.branches, id, count) and not original.is_leaf(id))
-  claim saved.lists(id, count)
+  claim saved.has_node(id, count)
     == (original.has(id)
       and if original.parent_of(id) is some(parent) { has_branch(saved.branches, parent, count) })
 
@@ -216,100 +199,64 @@ proof fn place_in_outline<Id: Key + Ordered + Copy + Owned>(
   }
 }
 
-proof fn outline_is_tree<Id: Key + Ordered + Copy + Owned>(
-  original: Tree<Id>,
-  saved: Saved<Id>,
-  opened: Opened,
-) {
-  require original.has_outline(saved, opened)
+proof fn saved_is_tree<Id: Key + Ordered + Copy + Owned>(original: Tree<Id>, saved: Saved<Id>) {
+  require original.is_saved_as(saved)
   claim saved.is_tree()
 
-  prove every at in 0..saved.branches.size { saved.can_load(at) } by {
+  prove every at in 0..saved.branches.size { saved.can_load_branch(at) } by {
     branch = saved.branches[at]
-    place_in_outline(original, saved, opened, branch.parent, at)
+    place_in_saved(original, saved, branch.parent, at)
     children_by_id(original, branch.parent)
-    prove every child in branch.children { not saved.lists(child, at) } by {
-      place_in_outline(original, saved, opened, child, at)
+    prove every child in branch.children { not saved.has_node(child, at) } by {
+      place_in_saved(original, saved, child, at)
     }
   }
 
-  prove every id in saved.checked { saved.lists(id, saved.branches.size) } by {
-    place_in_outline(original, saved, opened, id, saved.branches.size)
+  prove every id in saved.checked { saved.has_node(id, saved.branches.size) } by {
+    place_in_saved(original, saved, id, saved.branches.size)
   }
 }
 
-// This is `is_outline_of` without the states.
-spec fn Tree.has_outlined_nodes(self, original: Tree<Id>, opened: Opened) -> Bool {
+// This is `is_reopened` without the states.
+spec fn Tree.has_saved_nodes(self, original: Tree<Id>) -> Bool {
   every id: Id {
-    @has(id) == original.is_outlined(id, opened)
+    @has(id) == original.saves(id)
       and if @has(id) {
-        @is_leaf(id) == (not original.opens(id, opened) or original.is_leaf(id))
+        @is_leaf(id) == (original.shown(id) != :mixed)
           and (@is_leaf(id) or @child_list(id) == original.child_list(id))
       }
   }
 }
 
-proof fn outline_has_same_parent<Id: Key + Ordered + Copy + Owned>(
+proof fn reopened_has_same_parent<Id: Key + Ordered + Copy + Owned>(
   original: Tree<Id>,
   tree: Tree<Id>,
-  opened: Opened,
   id: Id,
 ) {
-  require tree.has_outlined_nodes(original, opened),
-    tree.root_list() == original.root_list(),
-    tree.has(id)
+  require tree.has_saved_nodes(original), tree.root_list() == original.root_list(), tree.has(id)
   claim tree.parent_of(id) == original.parent_of(id)
 
   roots_by_id(original)
   if tree.parent_of(id) is some(parent) { children_by_id(original, parent) }
 }
 
-proof fn outline_has_same_state<Id: Key + Ordered + Copy + Owned>(
-  original: Tree<Id>,
-  tree: Tree<Id>,
-  opened: Opened,
-  id: Id,
-) {
-  require tree.has_outlined_nodes(original, opened), tree.has(id)
-  require every leaf: Id {
-    if tree.is_leaf(leaf) { tree.shown(leaf) == original.shown(leaf) }
-  }
-
-  decreases tree.ids.issued_count() - tree.depth(id)
-
-  claim tree.shown(id) == original.shown(id)
-
-  if not tree.is_leaf(id) {
-    prove every child in tree.child_list(id) { tree.shown(child) == original.shown(child) } by {
-      outline_has_same_state(original, tree, opened, child)
-    }
-
-    state_by_id(tree, id, :checked)
-    state_by_id(tree, id, :unchecked)
-    state_by_id(original, id, :checked)
-    state_by_id(original, id, :unchecked)
-  }
-}
-
-proof fn built_is_outline<Id: Key + Ordered + Copy + Owned>(
+proof fn built_is_reopened<Id: Key + Ordered + Copy + Owned>(
   original: Tree<Id>,
   saved: Saved<Id>,
-  opened: Opened,
   tree: Tree<Id>,
 ) {
-  require original.has_outline(saved, opened),
-    tree.has_nodes_of(saved),
-    tree.has_checked(saved.checked)
-  claim tree.is_outline_of(original, opened)
+  require original.is_saved_as(saved), tree.has_nodes_of(saved), tree.has_checked(saved.checked)
+  claim tree.is_reopened(original)
 
   prove every id: Id {
-    tree.has(id) == original.is_outlined(id, opened)
+    tree.has(id) == original.saves(id)
       and if tree.has(id) {
-        tree.is_leaf(id) == (not original.opens(id, opened) or original.is_leaf(id))
+        tree.is_leaf(id) == (original.shown(id) != :mixed)
           and (tree.is_leaf(id) or tree.child_list(id) == original.child_list(id))
       }
   } by {
-    place_in_outline(original, saved, opened, id, saved.branches.size)
+    place_in_saved(original, saved, id, saved.branches.size)
+    if original.has(id) { state_by_id(original, id, :checked) }
   }
 
   prove every id: Id {
@@ -323,8 +270,8 @@ proof fn built_is_outline<Id: Key + Ordered + Copy + Owned>(
       tree.shown(id) == original.shown(id) and tree.parent_of(id) == original.parent_of(id)
     }
   } by {
-    outline_has_same_parent(original, tree, opened, id)
-    outline_has_same_state(original, tree, opened, id)
+    reopened_has_same_parent(original, tree, id)
+    same_leaves_show_alike(original, tree, id)
   }
 }
 
