@@ -121,13 +121,24 @@ fn count_votes(selection: Selection, order: [Size]) -> List<Int> {
   margins
 }
 
-// A mark costs one and saves the margin, so a margin of one is a tie. A mixed node then goes
-// without a mark. Any other node takes it, so that the mark doesn't move down when an only child
-// loads.
+// What a mixed node's margin calls for, from the lowest margins to the highest.
+pub type Verdict = exclude | tie | include
+
+// A mark costs one and saves the margin, so it only pays if the margin is two or more either way.
+pub fn Verdict.of(margin: Int) -> Verdict {
+  if margin < -1 { :exclude } else if margin > 1 { :include } else { :tie }
+}
+
+// In a tie, a mixed node goes without a mark. Any other node takes it, so that the mark doesn't
+// move down when an only child loads.
 fn should_include(state: State, margin: Int, inherited: Bool) -> Bool {
   match state {
     :checked => true
     :unchecked => false
-    :mixed => if -1 <= margin <= 1 { inherited } else { margin > 0 }
+    :mixed => match Verdict.of(margin) {
+      :exclude => false
+      :tie => inherited
+      :include => true
+    }
   }
 }

@@ -7,7 +7,7 @@
 
 must only panic explicitly
 
-import ./fewest { child_votes, fewest_marks, is_picked, margin_of, vote }
+import ./fewest { Verdict, child_votes, fewest_marks, is_picked, margin_of, vote }
 import ./marks { included_nodes }
 import ./selection { Selection, State, count_showing }
 
@@ -33,7 +33,8 @@ pub fn is_included_by_fewest(selection: Selection, node: Size) -> Bool {
   while budget <= selection.shape.size() {
     decreases max(2 * selection.shape.size() - budget, 0)
 
-    if search(selection, edit known, node, budget) is some(answer) { return answer }
+    found = search(selection, edit known, node, max_levels: budget, looking_budget: budget)
+    if found is some(answer) { return answer }
     budget *= 2
   }
 
@@ -43,30 +44,40 @@ pub fn is_included_by_fewest(selection: Selection, node: Size) -> Bool {
   included_nodes(selection.shape, marks)[node]
 }
 
-// Climbs from a mixed node until only one answer is possible. It returns none if it finds that both
-// still are, or runs out of budget.
-fn search(selection: Selection, edit known: Known, start: Size, budget: Size) -> Bool? {
+// Climbs from a mixed node, past every node that may be a tie, until only one answer is possible.
+// It goes through at most `max_levels` nodes, and spends at most `looking_budget` on looking
+// beneath them. It returns none if that doesn't settle the answer.
+fn search(
+  selection: Selection,
+  edit known: Known,
+  start: Size,
+  max_levels: Size,
+  looking_budget: Size,
+) -> Bool? {
   proved require is_mixed(selection, start) and are_known(selection, known)
 
   claim are_known(selection, known)
   claim if result is some(answer) { answer == is_picked(selection, start) }
 
-  var node = start, left = budget, may_include = false, may_exclude = false
-  for _ in 0..budget {
-    invariant is_mixed(selection, node) and are_known(selection, known) and left >= 0
+  // The first node that isn't a tie decides, but bounds can't always show which that is. These say
+  // whether any node so far might decide for an include, and whether any might for an exclude.
+  var may_include = false, may_exclude = false
+  var node = start, unspent = looking_budget
+  for _ in 0..max_levels {
+    invariant is_mixed(selection, node) and are_known(selection, known) and unspent >= 0
     invariant is_picked(selection, start) == is_picked(selection, node)
       or if is_picked(selection, start) { may_include } else { may_exclude }
 
     // Half of the budget is kept for the nodes above, which may make this one's margin moot.
     if margin_bounds(selection, known, node).is_undecided() {
-      left -= look_beneath(selection, edit known, node, left / 2)
+      unspent -= look_beneath(selection, edit known, node, unspent / 2)
     }
 
     margin = margin_bounds(selection, known, node)
-    may_include = may_include or margin.high > 1
-    may_exclude = may_exclude or margin.low < -1
+    may_include = may_include or margin.allows(:include)
+    may_exclude = may_exclude or margin.allows(:exclude)
     if may_include and may_exclude { return none }
-    if margin.low > 1 or margin.high < -1 { return may_include }
+    if not margin.allows(:tie) { return may_include }
 
     // A root inherits an exclude.
     node = selection.shape.nodes[node].parent else return if may_include { none } else { false }
@@ -75,8 +86,12 @@ fn search(selection: Selection, edit known: Known, start: Size, budget: Size) ->
   none
 }
 
-// Whether it's unknown if a margin is for an include, for an exclude or is a tie.
-fn Bounds.is_undecided(self) -> Bool { @low <= 1 < @high or @low < -1 <= @high }
+// Whether some margin within these bounds has this verdict.
+fn Bounds.allows(self, verdict: Verdict) -> Bool {
+  Int(Verdict.of(@low)) <= Int(verdict) <= Int(Verdict.of(@high))
+}
+
+fn Bounds.is_undecided(self) -> Bool { Verdict.of(@low) != Verdict.of(@high) }
 
 // Narrows a mixed node's margin by visiting the nodes beneath it whose votes are unknown, a level
 // at a time. It passes over any whose children it can't afford, and returns what it spent.
