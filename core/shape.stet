@@ -247,15 +247,11 @@ pub inline fn push_range(edit list: List<Size>, first: Size, end: Size) {
     list.has(node) == ((old list).has(node) or first <= node < end)
   }
 
-  list.reserve_exact(end - first)  // Most lists never grow again, so spare room would be wasted.
-  for node in first..end {
-    invariant is_extended(list, old list, first, node - first)
-    invariant every other: Size {
-      list.has(other) == ((old list).has(other) or first <= other < node)
-    }
+  added: List<Size> = List.filled_by(end - first, offset => first + offset)
+  prove every node in first..end { added[node - first] == node }
 
-    list.push(node)
-  }
+  // A load always finds the list empty, and would be slower if it had to copy.
+  if list.is_empty() { list = added } else { list.append(added) }
 }
 
 // Each node is one deeper than its parent, which can't be so all the way around a cycle.
