@@ -1,5 +1,6 @@
 import bytes
 import json
+import ./tests/helpers { described, drawn }
 
 // home ┬ docs ┬ cv
 //      │      ├ notes
@@ -56,34 +57,20 @@ test "a problem names its node" {
   expect "{Problem<Int>.already_loaded(7)}" == "node 7 already has its children"
 }
 
-// Returns every node, a level at a time.
-fn Tree.all_ids(self) -> List<Id> {
-  var found = @roots(), at = 0
-  while at < found.size {
-    found.append(@children(found[at]))
-    at += 1
-  }
-
-  found
-}
-
-fn Tree.ids_in(self, wanted: State) -> List<Id> { @all_ids().filter(id => @state(id) == wanted) }
-
 test "checking a node checks all that's beneath it, and leaves its ancestors mixed" {
   var tree = folders()
-  expect tree.ids_in(:unchecked).size == 8
+  expect drawn(tree) == "[ ]home([ ]docs([ ]cv [ ]notes [ ]taxes) [ ]music [ ]photos) [ ]etc"
   tree.check("docs")
-  expect tree.ids_in(:checked) == ["docs", "cv", "notes", "taxes"]
-  expect tree.ids_in(:mixed) == ["home"]
+  expect drawn(tree) == "[-]home([x]docs([x]cv [x]notes [x]taxes) [ ]music [ ]photos) [ ]etc"
 }
 
 test "a parent follows its last leaf, in both directions" {
   var tree = folders()
   tree.check("home")
   tree.clear("cv")
-  expect tree.ids_in(:mixed) == ["home", "docs"]
+  expect drawn(tree) == "[-]home([-]docs([ ]cv [x]notes [x]taxes) [x]music [x]photos) [ ]etc"
   tree.check("cv")
-  expect tree.ids_in(:unchecked) == ["etc"] and tree.ids_in(:mixed).is_empty()
+  expect drawn(tree) == "[x]home([x]docs([x]cv [x]notes [x]taxes) [x]music [x]photos) [ ]etc"
   tree.clear("home")
   tree.check("cv")
   tree.clear("cv")
@@ -94,7 +81,7 @@ test "a toggle checks a mixed node, and clears a checked one" {
   var tree = folders()
   tree.toggle("cv")
   tree.toggle("docs")
-  expect tree.ids_in(:checked) == ["docs", "cv", "notes", "taxes"]
+  expect drawn(tree) == "[-]home([x]docs([x]cv [x]notes [x]taxes) [ ]music [ ]photos) [ ]etc"
   tree.toggle("docs")
   expect tree == folders()
 }
@@ -104,8 +91,8 @@ test "arriving children inherit their parent's state" {
   tree.check("music")
   tree.load("music", ["jazz", "folk"])
   tree.load("photos", ["cats"])
-  expect tree.ids_in(:checked) == ["music", "jazz", "folk"]
-  expect tree.ids_in(:mixed) == ["home"]
+  expect drawn(tree)
+    == "[-]home([ ]docs([ ]cv [ ]notes [ ]taxes) [x]music([x]jazz [x]folk) [ ]photos([ ]cats)) [ ]etc"
 }
 
 test "an unknown node can't be read or changed" {
@@ -128,8 +115,7 @@ test "the nearest mark decides, and a leaf with none is cleared" {
   var tree = folders()
   tree.check("etc")
   tree.apply(marked(["home", "cv"], ["docs"]))
-  expect tree.ids_in(:checked) == ["music", "photos", "cv"]
-  expect tree.ids_in(:mixed) == ["home", "docs"]
+  expect drawn(tree) == "[-]home([-]docs([x]cv [ ]notes [ ]taxes) [x]music [x]photos) [ ]etc"
   tree.apply(marked([]))
   expect tree == folders()
 }
@@ -154,15 +140,14 @@ test "an empty selection needs no marks, and a full one needs one for each root"
   expect tree.describe().is_empty()
   tree.check("home")
   tree.check("etc")
-  expect tree.describe() == marked(["etc", "home"])
+  expect described(tree) == "include etc, include home"
 }
 
 test "an exception is an exclude, and marks come in order of id" {
   var tree = folders()
   tree.check("home")
   tree.clear("cv")
-  expect tree.describe() == marked(["home"], ["cv"])
-  expect tree.describe().keys() == ["cv", "home"]
+  expect described(tree) == "exclude cv, include home"
 }
 
 test "marks come in order of id, however many there are" {
@@ -178,7 +163,7 @@ test "in a tie, a mixed node goes without a mark" {
   var tree = folders()
   tree.check("docs")
   tree.clear("cv")
-  expect tree.describe() == marked(["notes", "taxes"])
+  expect described(tree) == "include notes, include taxes"
 }
 
 test "in a tie beneath an include, a mixed node goes without a mark too" {
@@ -188,14 +173,14 @@ test "in a tie beneath an include, a mixed node goes without a mark too" {
   tree.check("etc")
   tree.clear("a1")
   tree.clear("a2")
-  expect tree.describe() == marked(["etc"], ["a1", "a2"])
+  expect described(tree) == "exclude a1, exclude a2, include etc"
 }
 
 test "a mark stays on its node when an only child loads" {
   var tree = folders()
   tree.check("music")
   tree.load("music", ["jazz"])
-  expect tree.describe() == marked(["music"])
+  expect described(tree) == "include music"
 }
 
 test "subtrees count alike, however many leaves they have" {
@@ -204,7 +189,7 @@ test "subtrees count alike, however many leaves they have" {
   tree.load("a", List.filled_by(100, n => "a{n}"))
   tree.check("etc")
   tree.clear("a")
-  expect tree.describe() == marked(["etc"], ["a"])
+  expect described(tree) == "exclude a, include etc"
 }
 
 test "a file that appears later follows the marks, and not the clicks" {
@@ -214,12 +199,12 @@ test "a file that appears later follows the marks, and not the clicks" {
 
   for id in ["a", "b", "c", "d"] { earlier.check(id) }
   later.apply(earlier.describe())
-  expect later.ids_in(:checked) == ["a", "b", "c", "d", "new"]
+  expect drawn(later) == "[-]docs([x]a [x]b [x]c [x]d [ ]e [x]new)"
 
   earlier.check("docs")
   for id in ["a", "b", "c"] { earlier.clear(id) }
   later.apply(earlier.describe())
-  expect later.ids_in(:checked) == ["d", "e"]
+  expect drawn(later) == "[-]docs([ ]a [ ]b [ ]c [x]d [x]e [ ]new)"
 }
 
 type Territory { country: Text, region: Int }
@@ -260,16 +245,14 @@ test "nodes that have left don't pile up, and clearing them away changes nothing
   tree.refresh("home", ["photos", "docs", "music"])
   tree.load("music", ["song"])
   before = tree
+  node_count = 10
   for n in 0..100 {
     tree.refresh("music", ["song{n}"])
-    expect tree.selection.shape.size() <= 2 * tree.all_ids().size
+    expect tree.selection.shape.size() <= 2 * node_count
   }
 
   tree.refresh("music", ["song"])
-  expect tree.all_ids() == before.all_ids() and tree.describe() == before.describe()
-  for id in tree.all_ids() {
-    expect tree.state(id) == before.state(id) and tree.children(id) == before.children(id)
-  }
+  expect drawn(tree) == drawn(before) and described(tree) == described(before)
 
   tree.refresh_roots([])
   expect tree.selection.shape.size() == 0
