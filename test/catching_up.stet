@@ -87,19 +87,83 @@ fn described_state(tree: Tree<Int>, node: Int) -> State {
   probe.state(new_file)
 }
 
-// Returns what a new child of `node` has to show, if that's the same whatever is selected in the
-// bulk. The bulk is under the sample's node `place`, or is above the sample if that's none.
-fn Sample.answer_despite_bulk(self, node: Int, place: Int?) -> State? {
+// The bulk goes either above the sample's root, or under one of the sample's nodes.
+type BulkPlace = above | under(Int)
+
+// A sample, the node of it that's to be refreshed, and where the bulk joins it.
+data Trial { sample: Sample, node: Int, bulk_place: BulkPlace }
+
+fn Trial.draw(edit rng: random.Rng) -> Trial {
+  sample = Sample.draw(edit rng)
+  parents = List.filled_by(sample.children.size, n => n).filter(n => sample.children[n].size > 0)
+  node = parents[rng.below(parents.size)]
+  bulk_place: BulkPlace = if rng.below(5) == 0 {
+    :above
+  } else {
+    :under(parents[rng.below(parents.size)])
+  }
+
+  Trial { sample, node, bulk_place }
+}
+
+// Returns what a new child of the node has to show, if the node is mixed and the answer is the same
+// whatever is selected in the bulk.
+fn Trial.answer_despite_bulk(self) -> State? {
   var tree = Tree<Int>.new([0, bulk_top])
-  @load_into(edit tree)
-  if tree.state(node) != :mixed { return none }
+  @sample.load_into(edit tree)
+  if tree.state(@node) != :mixed { return none }
 
   // These four leaves stand in for the bulk. The more are checked, the more is included.
   tree.load(bulk_top, List.filled_by(4, n => bulk_top + 1 + n))
-  if place is none { tree.move(0, bulk_top) } else { tree.move(bulk_top, place) }
-  lowest = described_state(tree, node)
+  match @bulk_place {
+    :above => tree.move(0, bulk_top)
+    :under(parent) => tree.move(bulk_top, parent)
+  }
+
+  lowest = described_state(tree, @node)
   for n in 0..4 { tree.check(bulk_top + 1 + n) }
-  if described_state(tree, node) == lowest { lowest } else { none }
+  if described_state(tree, @node) == lowest { lowest } else { none }
+}
+
+// Adds the sample to a tree of just the bulk. `bottom` is one of the bulk's deepest parents.
+fn Trial.join(self, edit tree: Tree<Int>, bottom: Int) {
+  tree.refresh_roots([bulk_top, 0])
+  match @bulk_place {
+    :above => {
+      tree.move(0, bottom)  // While it's a leaf, this doesn't have to climb the bulk.
+      @sample.load_into(edit tree)
+    }
+    :under(parent) => {
+      @sample.load_into(edit tree)
+      tree.move(bulk_top, parent)
+    }
+  }
+}
+
+// Leaves just the bulk again, whichever of the two was on top.
+fn remove_sample(edit tree: Tree<Int>) {
+  for top in [0, bulk_top] { tree.move(top, none) }
+  tree.refresh_roots([bulk_top])
+}
+
+// A sample's later nodes are never above its earlier ones.
+fn Trial.may_have_bulk_beneath_node(self) -> Bool {
+  @bulk_place is :under(parent) and parent >= @node
+}
+
+fn check_adding(edit tree: Tree<Int>, node: Int, answer: State) {
+  children = tree.children(node)
+  longer = children + [new_file]
+  for _ in 0..10 {
+    tree.refresh(node, longer)
+    ensure(tree.state(new_file) == answer, "the new file follows the description")
+    tree.refresh(node, children)
+  }
+}
+
+fn check_emptying(edit tree: Tree<Int>, node: Int, answer: State) {
+  tree.refresh(node, [])
+  ensure(tree.state(node) == answer, "the emptied node follows the description")
 }
 
 // Joins small trees to the bulk, at any place where it can't affect the answer of a refresh.
@@ -108,33 +172,16 @@ fn try_refreshing_near(bulk: Bulk) {
   var (tree, bottom) = load_bulk(bulk)
   var rng = random.new(1), tried = 0
   run_stage("add to a mixed node, and empty it", 20_000, _ => {
-    sample = Sample.draw(edit rng)
-    parents = List.filled_by(sample.children.size, n => n).filter(n => sample.children[n].size > 0)
-    node = parents[rng.below(parents.size)]
-    place = if rng.below(5) == 0 { none } else { some(parents[rng.below(parents.size)]) }
-    answer = sample.answer_despite_bulk(node, place) else return
+    trial = Trial.draw(edit rng)
+    answer = trial.answer_despite_bulk() else return
     tried += 1
 
-    tree.refresh_roots([bulk_top, 0])
-    if place is none { tree.move(0, bottom) }
-    sample.load_into(edit tree)
-    if place is not none { tree.move(bulk_top, place) }
-    children = tree.children(node)
-    longer = children + [new_file]
-    for _ in 0..10 {
-      tree.refresh(node, longer)
-      ensure(tree.state(new_file) == answer, "the new file follows the description")
-      tree.refresh(node, children)
-    }
+    trial.join(edit tree, bottom)
+    check_adding(edit tree, trial.node, answer)
 
-    // A sample's later nodes are never above its earlier ones, so this keeps the bulk.
-    if not (place is some(parent) and parent >= node) {
-      tree.refresh(node, [])
-      ensure(tree.state(node) == answer, "the emptied node follows the description")
-    }
-
-    tree.move(if place is none { 0 } else { bulk_top }, none)
-    tree.refresh_roots([bulk_top])
+    // The next trial needs the bulk, so it mustn't leave with the node's children.
+    if not trial.may_have_bulk_beneath_node() { check_emptying(edit tree, trial.node, answer) }
+    remove_sample(edit tree)
   })
 
   ensure(tried > 5000, "many samples were tried")
