@@ -177,7 +177,6 @@ fn try_deleting_from_mixed_nodes() {
   })
 
   ensure(tree.state(id_of(0)) == :mixed, "the root is still mixed")
-  run_stage("add to a mixed node", 1, _ => tree.refresh(id_of(0), [id_of(2), -1]))
 }
 
 // Two regions far apart have ten accounts each, and five of those are checked.

@@ -1,9 +1,4 @@
 // Why a Selection's tallies and states stay right. Nothing here is compiled.
-//
-// A `proved require`, and the definitions that it uses, mustn't call ordinary code, even
-// `shape.size()`. A user's release doesn't take such code to return, and then can't use the
-// package's claims for its `must not panic` or `must terminate` (slow/importer.sh). Nor may a
-// `pub` function have one, since every user's release would then have to prove it again.
 part of selection
 
 pub spec fn count_showing(states: [State], nodes: [Size], state: State) -> Int {

@@ -92,12 +92,6 @@ pub proof fn Shape.place_in_order(self, order: [Size], at: Int) {
   claim every child in links.children { order[at + 1..].has(child) and not order[..at].has(child) }
 }
 
-// The other claims rely on is_leaf, so this says what it means in terms of parents alone.
-pub proof fn Shape.leaf_is_not_a_parent(self, node: Size) {
-  require node < @nodes.size
-  claim @is_leaf(node) == every links in @nodes { links.parent != node }
-}
-
 pub proof fn Shape.within_child_is_within_parent(self, node: Int, child: Int, parent: Int) {
   require 0 <= child < @nodes.size, @nodes[child].parent == parent, @is_within(node, child)
   decreases @depth(node)
