@@ -164,6 +164,11 @@ pub spec fn Numbering.are_new(self, batch: [Id]) -> Bool {
   batch.all_distinct(id => id) and every id in batch { not @numbers.has(id) }
 }
 
+// This is `is_in_use` for a `proved require`, which can't call that or `id_at` (see AGENTS.md).
+pub spec fn Numbering.has_id_at(self, number: Int) -> Bool {
+  0 <= number < @places.size and @places[number] is not none
+}
+
 pub spec fn Numbering.id_at(self, number: Int) -> Id? {
   claim if result is some(id) { 0 <= number < @places.size and @numbers.get(id) == number }
 

@@ -11,10 +11,10 @@ proof fn elsewhere_by_id<Id: Key + Ordered + Copy + Owned>(tree: Tree<Id>, paren
 
 // Whether these are some of a listed node's children, or some of the roots, with none twice.
 spec fn Tree.can_keep(self, parent: Size?, kept: [Size]) -> Bool {
-  (if parent is some(top) { @ids.id_at(top) is not none and @listed.get(top) == true })
+  (if parent is some(top) { @ids.has_id_at(top) and @listed.get(top) == true })
     and kept.all_distinct(node => node)
     and every node in kept {
-      @ids.id_at(node) is not none
+      @ids.has_id_at(node)
         and node < @selection.shape.nodes.size
         and @selection.shape.nodes[node].parent == parent
     }

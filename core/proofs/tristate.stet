@@ -178,7 +178,7 @@ proof fn exported_by_id<Id: Key + Ordered + Copy + Owned>(
 spec fn Tree.can_gain(self, parent: Size?, arrivals: [Id], is_checked: Bool) -> Bool {
   @ids.are_new(arrivals)
     and if parent is some(node) {
-      @ids.id_at(node) is not none
+      @ids.has_id_at(node)
         and (arrivals.size == 0
           or @selection.states.get(node)
             != if is_checked { State.unchecked } else { State.checked })
