@@ -17,9 +17,32 @@ cd "$project"
 stet new . tool empty
 stet add "$package" local/tristate
 
-# The program is the README's example, followed by every call on ids of the user's own type.
-sed -n '/^```stet$/,/^```$/p' "$package/README.md" | sed '/^```/d; s/^fn main/fn readme/' >program
-cat >>program <<'END'
+# Each of the README's examples is a whole program, and is followed by what it prints.
+mkdir examples
+awk '
+  /^```stet$/ { count++; file = "examples/" count ".program"; next }
+  /^```text$/ { file = "examples/" count ".printed"; next }
+  /^```$/ { file = "" }
+  file { print >file }
+' "$package/README.md"
+numbers=$(seq "$(grep -c '^```stet$' "$package/README.md")")
+test -n "$numbers"
+
+# Each runs as it's shown, and then becomes a module of the one program that's released.
+for n in $numbers; do
+  cp "examples/$n.program" src/main.stet
+  stet run src/main.stet >printed
+  diff "examples/$n.printed" printed
+
+  sed 's/^fn main/pub fn run/' src/main.stet >"src/example$n.stet"
+  echo "import ./example$n" >>program
+  cat "examples/$n.printed" >>expected
+done
+
+# That program also makes every call on ids of the user's own type.
+echo '1 2 true mixed' >>expected
+cat >>program <<END
+import local/tristate { Tree }
 
 data Territory { country: Text, region: Int }
 Territory is Ordered
@@ -40,20 +63,10 @@ fn territories() {
 }
 
 fn main() -> u8 {
-  readme() catch _ { return 1 }
+$(for n in $numbers; do echo "  example$n.run() catch _ { return 1 }"; done)
   territories() catch _ { return 2 }
   0
 }
-END
-
-cat >expected <<'END'
-mixed
-include /home
-exclude /home/bo
-checked
-checked
-mixed
-1 2 true mixed
 END
 
 # Releases and runs the program with these lines at its top.
