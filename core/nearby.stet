@@ -139,7 +139,6 @@ fn add_up_votes(selection: Selection, known: Known, node: Size) -> Bounds {
 
   claim result.has(margin_of(selection, node))
 
-  proof fewest.margin_is_sum(selection, node)
   var total = Bounds { low: 0, high: 0 }
   for child in selection.shape.nodes[node].children {
     votes = vote_bounds(selection, known, child)

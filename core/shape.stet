@@ -73,6 +73,8 @@ pub fn Shape.top_down(self) -> List<Size> {
   for start in 0..@nodes.size {
     // Each turn climbs from `start` to the highest node that isn't placed, and places that path.
     invariant @starts_top_down(order) and are_flags_of(order, is_placed) and waiting.size == 0
+
+    // So every node is placed by the end.
     invariant every done in 0..start { is_placed[done] }
 
     if is_placed[start] { continue }
@@ -114,9 +116,9 @@ pub fn Shape.add_children(edit self, parent: Size, count: Size) {
   first = @nodes.size
   @nodes.grow_by(count, Links { parent })
   push_range(edit @nodes[parent].children, first, @nodes.size)
+  spec kept = (old @nodes)[parent].children.size
 
   // The proof can do without this, but then takes a long search.
-  spec kept = (old @nodes)[parent].children.size
   prove every child in first..first + count {
     @nodes[parent].children[kept + child - first] == child
   }
@@ -248,7 +250,6 @@ pub inline fn push_range(edit list: List<Size>, first: Size, end: Size) {
   }
 
   added: List<Size> = List.filled_by(end - first, offset => first + offset)
-  prove every node in first..end { added[node - first] == node }
 
   // A load always finds the list empty, and would be slower if it had to copy.
   if list.is_empty() { list = added } else { list.append(added) }

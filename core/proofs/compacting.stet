@@ -35,11 +35,7 @@ proof fn next_list_can_load<Id: Key + Ordered + Copy + Owned>(
       and every child in original.child_list(id) { not tree.has(child) }
   }
 
-  original.selection.shape.place_in_order(order, at)
-  if original.ids.id_at(order[at]) is some(id) {
-    children_by_id(original, id)
-    children_by_id(tree, id)
-  }
+  if original.ids.id_at(order[at]) is some(id) { children_by_id(original, id) }
 }
 
 proof fn one_more_copied<Id: Key + Ordered + Copy + Owned>(
@@ -67,7 +63,6 @@ proof fn one_more_copied<Id: Key + Ordered + Copy + Owned>(
 
   claim tree.has_copied(original, order[..at + 1])
 
-  original.selection.shape.place_in_order(order, at)
   if original.ids.id_at(order[at]) is some(next) { children_by_id(original, next) }
   prove every id: Id {
     original.is_among(id, order[..at + 1])
@@ -83,13 +78,8 @@ proof fn all_are_copied<Id: Key + Ordered + Copy + Owned>(
   require original.selection.shape.is_top_down(order), tree.has_copied(original, order)
   claim tree.has_same_lists(original)
 
-  prove every id: Id { original.is_among(id, order) == original.has(id) }
   prove every id: Id {
     tree.has(id) == original.has(id) and tree.is_leaf(id) == original.is_leaf(id)
-  } by {
-    parent_by_id(original, id)
-    children_by_id(original, id)
-    children_by_id(tree, id)
   }
 }
 
@@ -137,13 +127,6 @@ proof fn copy_looks_alike<Id: Key + Ordered + Copy + Owned>(
   require blank.has_same_lists(original), tree.has_same_nodes(blank), tree.is_listed_like(blank)
   require tree.shows_first_leaves(original, original.ids.issued_count())
   claim tree.looks_like(original)
-
-  prove tree.has_same_lists(original)
-  prove every id: Id {
-    if tree.is_leaf(id) { tree.shown(id) == original.shown(id) }
-  } by {
-    state_by_id(original, id, :checked)
-  }
 
   prove every id: Id {
     if tree.has(id) { tree.shown(id) == original.shown(id) }

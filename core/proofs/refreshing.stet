@@ -82,8 +82,6 @@ proof fn only_left_out_are_erased<Id: Key + Ordered + Copy + Owned>(
     relinked.ancestors_are_kept(shape, top, kept)
     relinked.is_outside_trees(leaving, erased, top)
   }
-
-  prove every node in kept { not erased.has(node) }
 }
 
 // This says of nodes' numbers most of what `has_kept` says of their ids.

@@ -256,7 +256,6 @@ proof fn built_is_reopened<Id: Key + Ordered + Copy + Owned>(
       }
   } by {
     place_in_saved(original, saved, id, saved.branches.size)
-    if original.has(id) { state_by_id(original, id, :checked) }
   }
 
   prove every id: Id {

@@ -123,8 +123,6 @@ pub proof fn Shape.ancestors_are_kept(self, before: Shape, parent: Size, childre
 
   claim every top: Int { @is_within(parent, top) == before.is_within(parent, top) }
   claim every child in before.nodes[parent].children { not @is_within(parent, child) }
-
-  @same_ancestors(before, parent)
 }
 
 // Taking a node from its list doesn't change what's above a parent that it can move to.
@@ -135,8 +133,6 @@ pub proof fn Shape.parent_stays_outside(self, detached: Shape, node: Size, paren
   claim every other in 0..@nodes.size {
     if @is_within(other, node) { not detached.is_within(parent, other) }
   }
-
-  detached.same_ancestors(self, parent)
 }
 
 pub proof fn Shape.is_outside_trees(self, roots: [Size], nodes: [Size], node: Size) {
