@@ -94,7 +94,7 @@ pub fn Tree.reopen(saved: Saved<Id>) -> Tree<Id> fails Damage<Id> {
   prove every original: Tree<Id> {
     if original.is_saved_as(saved) { tree.is_reopened(original) }
   } by {
-    built_is_reopened(original, saved, tree)
+    from_saved_is_reopened(original, saved, tree)
   }
 
   prove every original: Tree<Id> {
@@ -111,7 +111,7 @@ pub fn Tree.reopen(saved: Saved<Id>) -> Tree<Id> fails Damage<Id> {
     }
   }
 
-  proof built_shows_saved(saved, tree)
+  proof from_saved_shows_data(saved, tree)
   tree
 }
 

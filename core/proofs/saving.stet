@@ -164,7 +164,7 @@ proof fn checked_leaves<Id: Key + Ordered + Copy + Owned>(tree: Tree<Id>, checke
   }
 }
 
-proof fn built_shows_saved<Id: Key + Ordered + Copy + Owned>(saved: Saved<Id>, tree: Tree<Id>) {
+proof fn from_saved_shows_data<Id: Key + Ordered + Copy + Owned>(saved: Saved<Id>, tree: Tree<Id>) {
   require saved.is_tree(), tree.has_nodes_of(saved), tree.has_checked(saved.checked)
   require tree.has_mixed_parents(saved, saved.branches.size)
   claim every id: Id { tree.shown(id) == saved.shown(id) }
@@ -240,7 +240,7 @@ proof fn reopened_has_same_parent<Id: Key + Ordered + Copy + Owned>(
   if tree.parent_of(id) is some(parent) { children_by_id(original, parent) }
 }
 
-proof fn built_is_reopened<Id: Key + Ordered + Copy + Owned>(
+proof fn from_saved_is_reopened<Id: Key + Ordered + Copy + Owned>(
   original: Tree<Id>,
   saved: Saved<Id>,
   tree: Tree<Id>,
